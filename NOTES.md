@@ -1,0 +1,18 @@
+# Notes
+
+## Open questions about the spec
+- **Do explanations share a move if they play it at different turns?** We say yes. The move must
+  have happened, so it's certain, and the replay adds that its place in the order is a guess.
+- **What is "shortest" if she didn't write down whose turn it was?** Explaining each gap alone could
+  have one side move twice across a snapshot. So each stretch between cuts is explained as a whole,
+  in the fewest turns overall. One gap may then take longer than it would alone.
+- **Which rules are "simple"?** Steps, jumps and chains of jumps, with or without a capture. Pieces
+  aren't promoted, dropped onto the board or slid any distance, and nobody passes.
+
+## Rules that must always hold
+1. Every move that I'm shown is legal by my rules, and the sides take turns, across snapshots too.
+2. The replay passes exactly through every snapshot, in the order that I wrote them.
+3. A move is marked certain only if all shortest explanations share it. Any other is drawn dashed.
+4. If a gap can be explained within the search's limits, I'm shown a shortest explanation.
+5. A gap with no explanation is a cut whose label says why. No moves are made up to cross it.
+6. A mistake in my file is reported with its line, and never read as some other game.
