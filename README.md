@@ -1,0 +1,3 @@
+# replay
+
+Infers the moves between snapshots of a board game, and animates them.
