@@ -1,0 +1,50 @@
+import ./game { Whom, play }
+import ./samples { duel, grid, notation }
+
+fn amber_moves(game: Game, position: Str) -> Text {
+  legal_moves(game, position.bytes, 0, 1000).map(move => notation(game, move)).sorted().join(" ")
+}
+
+const step = Rule { manner: :step }
+const capture_chain = Rule { manner: :capture_by_jump, chains: true }
+
+test "a step goes to an empty neighbor, in a direction that the rule allows" {
+  expect amber_moves(duel(grid(3, 3), [step]), "..." + ".AB" + "...") == "b2-a2 b2-b1 b2-b3"
+  up = Rule { manner: :step, directions: [:up] }
+  expect amber_moves(duel(grid(3, 3), [up]), "..." + ".AB" + "...") == "b2-b3"
+}
+
+test "a jump needs the right piece to pass over, and room to land" {
+  for (whom, expected) in [(Whom.friends, "c1-a1"), (:enemies, "c1-e1"), (:anyone, "c1-a1 c1-e1")] {
+    expect amber_moves(duel(grid(5, 1), [Rule { manner: :jump, whom }]), ".AAB.") == expected
+  }
+
+  expect amber_moves(duel(grid(5, 1), [Rule { manner: :jump }]), "..ABB") == ""
+}
+
+test "a capture by step takes the enemy's space" {
+  game = duel(grid(4, 1), [Rule { manner: :capture_by_step }])
+  expect amber_moves(game, "AAB.") == "b1xc1"
+  expect play("AAB.".bytes, legal_moves(game, "AAB.".bytes, 0, 9)[0]) == "A.A.".bytes
+}
+
+test "a chain may stop early, unless captures are required" {
+  expect amber_moves(duel(grid(6, 1), [step, capture_chain]), ".AB.B.") == "b1-a1 b1xd1 b1xd1xf1"
+  expect amber_moves(duel(grid(6, 1), [step, capture_chain], true), ".AB.B.") == "b1xd1xf1"
+  expect amber_moves(duel(grid(6, 1), [step, capture_chain], true), ".A..B.") == "b1-a1 b1-c1"
+}
+
+test "only a chain that captures may come back to where it began" {
+  ring = ".B." + "B.B" + "AB."
+  game = duel(grid(3, 3), [capture_chain], true)
+  expect amber_moves(game, ring) == "a1xa3xc3xc1xa1 a1xc1xc3xa3xa1"
+  expect play(ring.bytes, legal_moves(game, ring.bytes, 0, 9)[0]) == "......A..".bytes
+  expect amber_moves(duel(grid(3, 3), [Rule { manner: :jump, chains: true }]), ring)
+    == "a1-a3 a1-a3-c3 a1-a3-c3-c1 a1-c1 a1-c1-c3 a1-c1-c3-a3"
+}
+
+test "listing gives up past its limit" {
+  game = duel(grid(3, 1), [step])
+  expect legal_moves(game, ".A.".bytes, 0, 2).size == 2
+  expect legal_moves(game, ".A.".bytes, 0, 1) fails TooManyMoves {}
+}
