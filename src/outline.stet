@@ -39,6 +39,16 @@ pub fn sections(text: Str) -> List<Section> {
   found
 }
 
+pub fn only(all: [Section], keyword: Str) -> List<Section> {
+  all.filter(section => section.keyword() == keyword)
+}
+
+pub fn at_most_one(all: [Section], keyword: Str) -> Section? {
+  found = only(all, keyword)
+  if found.get(1) is some(second) { fail second.heading.mistake("there's already a {keyword}") }
+  try found.first()
+}
+
 test "indented lines belong to the heading above, and keep their numbers" {
   expect sections("\u{feff}# note\r\na  b c\r\n\r\n  d \r\n  # note\r\ne") == [
     Section {
