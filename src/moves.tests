@@ -1,4 +1,6 @@
+import random
 import ./game { Whom, play }
+import ./model
 import ./samples { duel, grid, notation }
 
 fn amber_moves(game: Game, position: Str) -> Text {
@@ -47,4 +49,18 @@ test "listing gives up past its limit" {
   game = duel(grid(3, 1), [step])
   expect legal_moves(game, ".A.".bytes, 0, 2).size == 2
   expect legal_moves(game, ".A.".bytes, 0, 1) fails TooManyMoves {}
+}
+
+test "the moves, and what they do, match the model's" (seed: u32) {
+  var rng = random.new(seed)
+  world = model.random_world(edit rng)
+  position = world.random_position(edit rng)
+  for side in 0..world.game.sides.size {
+    moves = legal_moves(world.game, position, side, 1000)
+    expected = world.turns(position, side)
+    expect moves.size == expected.size
+    for turn in expected {
+      expect moves.has(turn.move) and play(position, turn.move) == turn.position
+    }
+  }
 }

@@ -1,0 +1,158 @@
+// A slow and plain model of the rules, written from README.md. It knows only square grids, works
+// in rows and columns, and calls none of the program's logic. It also makes up random playtests.
+import random { Rng }
+import ./board { Direction }
+import ./game {
+  Capture, Color, Game, Hop, Manner, Move, Piece, Position, Rule, Side, SideIndex, Whom,
+}
+import ./samples
+
+pub data World { game: Game, width: Size, height: Size }
+
+// A move, and the position after it.
+pub data Turn { move: Move, position: Position }
+
+const headings: [(Direction, Int, Int)] = [
+  (:up, -1, 0),
+  (:down, 1, 0),
+  (:left, 0, -1),
+  (:right, 0, 1),
+]
+
+fn World.space_at(self, row: Int, column: Int) -> Size? {
+  if 0 <= row < @height and 0 <= column < @width { row * @width + column } else { none }
+}
+
+fn World.piece_on(self, position: [u8], space: Size) -> Piece? {
+  try @game.pieces.first_where(piece => piece.symbol == position[space])
+}
+
+// Returns every turn that's one hop longer.
+fn World.extend(self, turn: Turn, at: Size, rule: Rule) -> List<Turn> {
+  mover = @piece_on(turn.position, at) else panic("a piece is moving")
+  is_jump = rule.manner is :jump | :capture_by_jump
+  is_capture = rule.manner is :capture_by_step | :capture_by_jump
+  var longer = List<Turn>()
+  for (direction, down, right) in headings {
+    if not rule.directions.has(direction) { continue }
+    (row, column) = (at / @width, at % @width)
+    near = @space_at(row + down, column + right) else continue
+    to = if is_jump { @space_at(row + 2 * down, column + 2 * right) else continue } else { near }
+    if rule.manner != :step {
+      other = @piece_on(turn.position, near) else continue
+      if rule.whom == (if other.side == mover.side { :enemies } else { :friends }) { continue }
+    }
+
+    if rule.manner != :capture_by_step and turn.position[to] != '.' { continue }
+    if not is_capture and (to == turn.move.from or turn.move.hops.any(hop => hop.to == to)) {
+      continue
+    }
+
+    var next = turn, hop = Hop { to }
+    if is_jump { hop.over = near }
+    if is_capture {
+      hop.capture = Capture { space: near, symbol: turn.position[near] }
+      next.position[near] = '.'
+    }
+
+    next.position[at] = '.'
+    next.position[to] = mover.symbol
+    next.move.hops.push(hop)
+    longer.push(next)
+  }
+
+  longer
+}
+
+fn World.finish(self, turn: Turn, rule: Rule) -> List<Turn> {
+  if not rule.chains { return [turn] }
+  longer = @extend(turn, turn.move.hops[turn.move.hops.size - 1].to, rule)
+  finished = longer.flat_map(each => @finish(each, rule))
+  must_go_on = @game.must_capture and rule.manner == :capture_by_jump and longer.size > 0
+  if must_go_on { finished } else { finished + [turn] }
+}
+
+pub fn World.turns(self, position: [u8], side: SideIndex) -> List<Turn> {
+  var turns = List<Turn>()
+  for from in 0..position.size {
+    piece = @piece_on(position, from) else continue
+    if piece.side != side { continue }
+    for rule in piece.rules {
+      still = Turn { move: Move { symbol: piece.symbol, from, hops: [] }, position }
+      for turn in @extend(still, from, rule) { turns.append(@finish(turn, rule)) }
+    }
+  }
+
+  captures = turns.filter(turn => turn.move.hops[0].capture is not none)
+  if @game.must_capture and captures.size > 0 { captures } else { turns }
+}
+
+// Tries every sequence of exactly this many turns.
+pub fn World.explanations(
+  self,
+  from: [u8],
+  to: [u8],
+  side: SideIndex,
+  turns: Size,
+) -> List<List<Move>> {
+  if turns == 0 {
+    return if from == to { [[]] } else { [] }
+  }
+
+  var found = List<List<Move>>()
+  for turn in @turns(from, side) {
+    for rest in @explanations(turn.position, to, (side + 1) % @game.sides.size, turns - 1) {
+      found.push([turn.move] + rest)
+    }
+  }
+
+  found
+}
+
+// Makes up a game for one to three sides, which may have two kinds of piece on a side.
+pub fn random_world(edit rng: Rng) -> World {
+  (width, height) = (rng.between(3, 5), rng.between(1, 3))
+  side_count = [1, 2, 2, 2, 3][rng.below(5)]
+  var pieces = List<Piece>()
+  for index in 0..side_count + rng.below(2) {
+    var rules = List<Rule>()
+    for manner in Manner.all {
+      if not rng.chance(if manner == :step { 0.9 } else { 0.5 }) { continue }
+      directions = Direction.all.filter(_ => rng.chance(0.85))
+      chains = manner is :jump | :capture_by_jump and rng.chance(0.6)
+      rules.push(Rule { manner, directions, whom: Whom.all[rng.below(3)], chains })
+    }
+
+    pieces.push(Piece { symbol: u8('A' + index), name: "piece", side: index % side_count, rules })
+  }
+
+  sides = List.filled_by(side_count, index => Side { name: "Side{index}", color: Color.all[index] })
+  game = Game { board: samples.grid(width, height), sides, pieces, must_capture: rng.chance(0.3) }
+  World { game, width, height }
+}
+
+pub fn World.random_position(self, edit rng: Rng) -> Position {
+  pieces = @game.pieces
+  var position = List.filled(@width * @height, u8('.'))
+  for index in 0..min(rng.between(2, 6), position.size - 1) {
+    position[index] = pieces[index % pieces.size].symbol
+  }
+
+  rng.shuffle(edit position)
+  position
+}
+
+// Plays up to this many random turns, and stops early if a side is stuck.
+pub fn World.wander(
+  self,
+  edit rng: Rng,
+  edit position: Position,
+  edit side: SideIndex,
+  turns: Size,
+) {
+  for _ in 0..turns {
+    turn = rng.choice(@turns(position, side)) else return
+    position = turn.position
+    side = (side + 1) % @game.sides.size
+  }
+}

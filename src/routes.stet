@@ -1,0 +1,62 @@
+// A gap's explanations, as a graph. They can run into the millions, but they share most of their
+// positions. Each node is a position on the way, and each route to the goal is one explanation.
+import ./game { Move }
+
+pub type Node = Size
+
+// The later snapshot.
+pub const goal: Node = 0
+
+pub data Edge { move: Move, to: Node }
+
+// Every edge leads to an earlier node, so one pass in order visits a node after all that follow it.
+pub type Routes { edges: List<List<Edge>> }
+  claim @edges.size > 0
+  claim every node in 0..@edges.size {
+    every edge in @edges[node] { edge.to < node }
+  }
+
+pub fn Routes.new() -> Routes { Routes { edges: [[]] } }
+
+// Adds a position from which each of these moves leads on toward the goal.
+pub fn Routes.add(edit self, take onward: List<Edge>) -> Node {
+  require not onward.is_empty()
+  require every edge in onward { edge.to < @edges.size }
+
+  @edges.push(onward)
+  @edges.size - 1
+}
+
+// Returns one explanation. Where there's a choice, it takes the move with the fewest jumps.
+pub fn Routes.pick(self, start: Node) -> List<Move> {
+  var moves = List<Move>(), node = start
+  while @edges[node].min_by(each => each.move.hops.size) is some(edge) {
+    moves.push(edge.move)
+    node = edge.to
+  }
+
+  moves
+}
+
+// Counts the explanations from these nodes. It's none if there are more than an Int can hold.
+pub fn Routes.count(self, starts: [Node]) -> Int? {
+  var counts: List<Int?> = [1]
+  for onward in @edges[1..] { counts.push(total(onward.map(edge => counts[edge.to]))) }
+  total(starts.map(start => counts[start]))
+}
+
+fn total(counts: [Int?]) -> Int? {
+  var sum = 0
+  for count in counts { sum = try sum.checked_add(try count) }
+  sum
+}
+
+test "more explanations than can be counted aren't miscounted" {
+  var routes = Routes.new(), node = goal
+  for _ in 0..63 {
+    edge = Edge { move: Move { symbol: 'A', from: 0, hops: [] }, to: node }
+    node = routes.add([edge, edge])
+  }
+
+  expect routes.count([62]) == 1 << 62 and routes.count([63]) is none
+}

@@ -1,0 +1,52 @@
+import random
+import ./game { Rule }
+import ./model
+import ./samples { duel, grid }
+
+fn shot(position: [u8], next: SideIndex? = none) -> Snapshot {
+  Snapshot { label: "", position, next }
+}
+
+const walkers = duel(grid(5, 1), [Rule { manner: :step }])
+
+test "each pair of sides gets its own shortest link" {
+  found = search(walkers, shot("A...B"), shot(".A..B"), Limits { turns: 6, effort: 1000 })
+  expect found.stopped_at is none
+  expect found.links.map(link => (link.first, link.next, link.turns, link.start is not none))
+    == [(0, 0, 8, false), (0, 1, 1, true), (1, 1, 8, false), (1, 0, 3, true)]
+}
+
+test "a note of whose turn it is rules out the other links" {
+  found = search(walkers, shot("A...B", 1), shot(".A..B", 0), Limits { turns: 6, effort: 1000 })
+  expect found.links.map(link => (link.first, link.next)) == [(1, 0)]
+}
+
+test "each link is the shortest, with every explanation, however soon the effort runs out" (
+  seed: u32,
+) {
+  var rng = random.new(seed)
+  for _ in 0..5 {
+    world = model.random_world(edit rng)
+    before = world.random_position(edit rng)
+    var after = copy before, side: SideIndex = 0
+    world.wander(edit rng, edit after, edit side, rng.below(6))
+    effort = if rng.chance(0.3) { rng.below(60) } else { 1_000_000 }
+    found = search(world.game, shot(before), shot(after), Limits { turns: 4, effort })
+    sides = world.game.sides.size
+    expect found.links.size == sides * sides
+    expect found.stopped_at is none or effort < 60
+    for link in found.links {
+      for shorter in link.turns % sides..link.turns by sides {
+        expect world.explanations(before, after, link.first, shorter).is_empty()
+      }
+
+      if link.start is some(start) {
+        expected = world.explanations(before, after, link.first, link.turns)
+        expect found.routes.count([start]) == expected.size
+        expect expected.has(found.routes.pick(start))
+      } else {
+        expect link.turns >= (found.stopped_at else 5)
+      }
+    }
+  }
+}
