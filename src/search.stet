@@ -1,6 +1,7 @@
 // Searches one gap for the shortest ways from a snapshot to the next.
 import ./game { Game, Position, SideIndex, Symbol, play }
 import ./moves { legal_moves }
+import ./outlook { Outlook }
 import ./record { Snapshot }
 import ./routes { Edge, Node, Routes, goal }
 
@@ -20,7 +21,8 @@ pub data Findings { routes: Routes, links: List<Link>, stopped_at: Size? }
 
 pub fn search(game: Game, before: Snapshot, after: Snapshot, limits: Limits) -> Findings {
   var links = untried_links(game, before, after), stopped_at: Size? = none
-  var explorer = Explorer { game, target: after.position, effort_left: limits.effort }
+  outlook = Outlook(game, after.position)
+  var explorer = Explorer { game, target: after.position, outlook, effort_left: limits.effort }
   for turns in 0..=limits.turns {
     explorer.try_links(edit links, before.position, turns) catch _ {
       stopped_at = turns
@@ -50,6 +52,7 @@ data State { position: Position, side: SideIndex, turns_left: Size }
 type Explorer {
   game: read Game,
   target: [Symbol],
+  outlook: Outlook,
   effort_left: Size,
   routes: Routes = Routes.new(),
   // A state is only entered once it's fully explored, so running out of effort leaves none half
@@ -73,6 +76,7 @@ fn Explorer.explore(edit self, take state: State) -> Node? {
     return if state.position == @target { goal } else { none }
   }
 
+  if @outlook.is_hopeless(state.position, state.side, state.turns_left) { return none }
   if @explored.get(state) is some(known) { return known }
 
   moves = legal_moves(@game, state.position, state.side, @effort_left)

@@ -50,3 +50,16 @@ test "each link is the shortest, with every explanation, however soon the effort
     }
   }
 }
+
+// Some 24,000 positions lie on the way, with over 20 moves each, so there's no effort for straying.
+test "a long march across an open board is found" {
+  var before = List.filled(64, u8('.')), after = List.filled(64, u8('.'))
+  for at in 0..8 {
+    (before[at], before[56 + at]) = ('A', 'B')
+    (after[8 + at], after[48 + at]) = ('A', 'B')
+  }
+
+  game = duel(grid(8, 8), [Rule { manner: :step }])
+  found = search(game, shot(before, 0), shot(after, 0), Limits { turns: 16, effort: 1_000_000 })
+  expect found.links[0].start is some(start) and found.routes.count([start]) == 40320 * 40320
+}
