@@ -10,7 +10,7 @@ pub const goal: Node = 0
 pub data Edge { move: Move, to: Node }
 
 // Every edge leads to an earlier node, so one pass in order visits a node after all that follow it.
-pub type Routes { edges: List<List<Edge>> }
+pub type Routes { pub readonly edges: List<List<Edge>> }
   claim @edges.size > 0
   claim every node in 0..@edges.size {
     every edge in @edges[node] { edge.to < node }

@@ -88,6 +88,7 @@ fn Explorer.explore(edit self, take state: State) -> Node? {
     if @explore(later) is some(to) { onward.push(Edge { move, to }) }
   }
 
+  // allow(slow-guard): each edge is checked once, which costs far less than finding it did.
   node: Node? = if onward.is_empty() { none } else { @routes.add(onward) }
   @explored[state] = node
   node
