@@ -42,7 +42,7 @@ pub fn Routes.pick(self, start: Node) -> List<Move> {
 pub fn Routes.count(self, starts: [Node]) -> Int? {
   var counts: List<Int?> = [1]
   for onward in @edges[1..] { counts.push(total(onward.map(edge => counts[edge.to]))) }
-  total(starts.map(start => counts[start]))
+  total(Set.of(starts).map(start => counts[start]))
 }
 
 fn total(counts: [Int?]) -> Int? {

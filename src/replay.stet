@@ -1,0 +1,113 @@
+// Explains a whole record, gap by gap.
+import ./certainty { Certainty }
+import ./game { Game, Move, SideIndex, Symbol, play }
+import ./record { Record, Snapshot }
+import ./referee
+import ./search { Findings, Limits }
+import ./turn_order { Choice }
+
+pub data Turn { move: Move, certainty: Certainty }
+
+pub data Explanation {
+  first: SideIndex,
+  turns: List<Turn>,
+  count: Int?,  // how many shortest explanations were found, or none if they're beyond counting
+  has_unseen_rivals: Bool,  // whether one as short overall might lie beyond the search's limits
+}
+
+// Why a gap has no explanation.
+pub type Cut = piece_appears(Symbol) | too_far(turns: Size) | gave_up(turns: Size) | out_of_turn
+
+pub type Gap = explained(Explanation) | cut(Cut)
+
+// Gap n lies between the snapshots n and n + 1.
+pub type Replay { pub readonly record: Record, pub readonly gaps: List<Gap> }
+
+pub fn infer(take record: Record, limits: Limits) -> Replay {
+  claim is_faithful(result.record, result.gaps)
+
+  gaps = explain_gaps(record, limits)
+  if not is_faithful(record, gaps) { panic("the search proposed a replay that breaks the rules") }
+  Replay { record, gaps }
+}
+
+// Checks that every move is legal, that each explanation ends on its snapshot, and that the sides
+// take turns.
+fn is_faithful(record: Record, gaps: [Gap]) -> Bool {
+  if gaps.size != record.snapshots.size - 1 { return false }
+  var turn_of: SideIndex? = none
+  for index, gap in gaps {
+    :explained(explanation) = gap else {
+      turn_of = none
+      continue
+    }
+
+    before = record.snapshots[index]
+    after = record.snapshots[index + 1]
+    var position = copy before.position, side = explanation.first
+    if not before.may_be_turn_of(side) or (turn_of is some(due) and due != side) { return false }
+    for turn in explanation.turns {
+      if not referee.is_legal(record.game, position, side, turn.move) { return false }
+      position = play(position, turn.move)
+      side = record.game.side_after(side)
+    }
+
+    if position != after.position or not after.may_be_turn_of(side) { return false }
+    turn_of = side
+  }
+
+  true
+}
+
+fn explain_gaps(record: Record, limits: Limits) -> List<Gap> {
+  snapshots = record.snapshots
+  findings = List.filled_by(snapshots.size - 1, gap => {
+    search.search(record.game, snapshots[gap], snapshots[gap + 1], limits)
+  })
+
+  choices = turn_order.settle(findings.map(found => found.links), record.game.sides.size)
+  List.filled_by(choices.size, gap => {
+    if choices[gap] is some(choice) { return Gap.explained(explain(findings[gap], choice)) }
+    appeared = appearing_piece(record.game, snapshots[gap], snapshots[gap + 1])
+    Gap.cut(
+      if appeared is some(symbol) { :piece_appears(symbol) } else { why_cut(findings[gap], limits) }
+    )
+  })
+}
+
+fn explain(found: Findings, choice: Choice) -> Explanation {
+  moves = found.routes.pick(choice.shown.start else panic("a link that's shown was found"))
+  has_unseen_rivals = choice.contenders.any(link => link.start is none)
+  verdicts = if has_unseen_rivals {
+    List.filled(moves.size, Certainty.guess)
+  } else {
+    certainty.judge(found.routes, choice.contenders.filter_map(link => link.start), moves)
+  }
+
+  Explanation {
+    first: choice.shown.first,
+    turns: List.filled_by(moves.size, turn => Turn {
+      move: moves[turn],
+      certainty: verdicts[turn],
+    }),
+    count: found.routes.count(choice.shortest.filter_map(link => link.start)),
+    has_unseen_rivals,
+  }
+}
+
+// No move adds a piece, so this is most likely a slip of the pen.
+fn appearing_piece(game: Game, before: Snapshot, after: Snapshot) -> Symbol? {
+  game.pieces.first_where(piece => {
+    after.position.count(each => each == piece.symbol)
+      > before.position.count(each => each == piece.symbol)
+  })?.symbol
+}
+
+fn why_cut(found: Findings, limits: Limits) -> Cut {
+  if found.stopped_at is some(turns) { return :gave_up(turns) }
+  if found.links.any(link => link.start is not none) {
+    :out_of_turn
+  } else {
+    :too_far(limits.turns)
+  }
+}

@@ -1,0 +1,172 @@
+import random { Rng }
+import ./game { Hop, Rule }
+import ./model { World }
+import ./samples { duel, grid }
+
+const roomy = Limits { turns: 6, effort: 1_000_000 }
+
+// Each snapshot is a row of five spaces, and may say whose turn it is.
+fn walk(shots: [(Str, SideIndex?)]) -> Record {
+  Record {
+    title: "",
+    game: duel(grid(5, 1), [Rule { manner: :step }]),
+    snapshots: shots.map(((row, next)) => Snapshot { label: "", position: row.bytes, next }),
+  }
+}
+
+test "each kind of cut says why" {
+  expect infer(walk([("A...B", none), ("AA..B", none)]), roomy).gaps == [:cut(:piece_appears('A'))]
+  far = walk([("AB...", none), ("...AB", none)])
+  expect infer(far, Limits { ..roomy, turns: 5 }).gaps == [:cut(:too_far(5))]
+  expect infer(far, Limits { ..roomy, effort: 2 }).gaps == [:cut(:gave_up(6))]
+  expect infer(far, roomy).gaps is [:explained(_)]
+  twice = walk([("A...B", 0), (".A..B", none), ("..A.B", none)])
+  expect infer(twice, Limits { ..roomy, turns: 2 }).gaps is [:explained(_), :cut(:out_of_turn)]
+}
+
+test "the same snapshot twice takes no turns" {
+  expect infer(walk([("A...B", none), ("A...B", none)]), roomy).gaps
+    is [:explained(Explanation { turns: [], .. })]
+}
+
+fn amber_steps(from: Size, to: Size) -> Gap {
+  turn = Turn { move: Move { symbol: 'A', from, hops: [Hop { to }] }, certainty: :guess }
+  :explained(Explanation { first: 0, turns: [turn], count: 1, has_unseen_rivals: false })
+}
+
+test "the check rejects a missing gap, a wrong ending, an illegal move and a move out of turn" {
+  once = walk([(".A..B", none), ("..A.B", none)])
+  expect is_faithful(once, [amber_steps(1, 2)])
+  expect not is_faithful(once, []) and not is_faithful(once, [amber_steps(1, 0)])
+  expect not is_faithful(walk([("A...B", none), ("..A.B", none)]), [amber_steps(0, 2)])
+  expect not is_faithful(walk([(".A..B", 1), ("..A.B", none)]), [amber_steps(1, 2)])
+  expect not is_faithful(walk([(".A..B", none), ("..A.B", 0)]), [amber_steps(1, 2)])
+  twice = walk([("A...B", none), (".A..B", none), ("..A.B", none)])
+  expect not is_faithful(twice, [amber_steps(0, 1), amber_steps(1, 2)])
+}
+
+// Plays a random game, and notes it down now and then. Some snapshots are from another game.
+fn playtest(world: World, edit rng: Rng) -> Record {
+  var snapshots = List<Snapshot>(), position = world.random_position(edit rng), side: SideIndex = 0
+  for _ in 0..rng.between(2, 4) {
+    snapshots.push(Snapshot {
+      label: "",
+      position,
+      next: if rng.chance(0.3) { side } else { none },
+    })
+
+    world.wander(edit rng, edit position, edit side, rng.below(5))
+    if rng.chance(0.1) { position = world.random_position(edit rng) }
+  }
+
+  Record { title: "", game: world.game, snapshots }
+}
+
+// One way to have played a stretch of gaps: how each gap went, and whose turn it is at the end.
+data Story { gaps: List<List<Move>>, turns: Int, next: SideIndex }
+
+// Returns every shortest story that links these snapshots with at most `limit` turns in each gap.
+fn shortest_stories(world: World, snapshots: [Snapshot], limit: Size) -> List<Story> {
+  sides = world.game.sides.size
+  var stories = List.filled_by(sides, next => Story { gaps: [], turns: 0, next: SideIndex(next) })
+  stories.retain(story => (snapshots[0].next else story.next) == story.next)
+  for at in 1..snapshots.size {
+    var longer = List<Story>()
+    for first in 0..sides {
+      for turns in 0..=limit {
+        next = (first + turns) % sides
+        if (snapshots[at].next else next) != next { continue }
+        ways = world.explanations(snapshots[at - 1].position, snapshots[at].position, first, turns)
+        for story in stories.filter(each => each.next == first) {
+          for way in ways {
+            longer.push(Story { gaps: story.gaps + [way], turns: story.turns + turns, next })
+          }
+        }
+      }
+    }
+
+    // A story that's longer than another with the same ending can't become the shortest.
+    stories = longer.group_by(story => story.next).values().flat_map(group => only_shortest(group))
+  }
+
+  only_shortest(stories)
+}
+
+fn only_shortest(stories: [Story]) -> List<Story> {
+  fewest = stories.map(story => story.turns).min()
+  stories.filter(story => story.turns == fewest)
+}
+
+// Calls `check` with the snapshots and explanations of each stretch between cuts.
+fn each_stretch(replay: Replay, check: fn([Snapshot], [Explanation])) {
+  var from = 0
+  for stretch in replay.gaps.split_where(gap => gap is :cut(_)) {
+    explanations = stretch.filter_map(gap => if gap is :explained(each) { each } else { none })
+    check(replay.record.snapshots[from..from + stretch.size + 1], explanations)
+    from += stretch.size + 1
+  }
+}
+
+test "a replay is a shortest story, judged as the model would, and is cut only where it must be" (
+  seed: u32,
+) {
+  var rng = random.new(seed)
+  world = model.random_world(edit rng)
+  replay = infer(playtest(world, edit rng), Limits { ..roomy, turns: 3 })
+  var from = 0
+  each_stretch(replay, (snapshots, explanations) => {
+    stories = shortest_stories(world, snapshots, 3)
+    expect stories.any(
+      story => story.gaps == explanations.map(each => each.turns.map(turn => turn.move))
+    )
+    if from + snapshots.size < replay.record.snapshots.size {
+      expect shortest_stories(world, replay.record.snapshots[from..from + snapshots.size + 1], 3)
+        .is_empty()
+    }
+
+    from += snapshots.size
+    for gap, explanation in explanations {
+      ways = Set.of(stories.map(story => story.gaps[gap])).keys()
+      expect explanation.count == ways.size
+    }
+  })
+}
+
+test "a certain move is in every shortest story, even those beyond the search's limits" (
+  seed: u32,
+) {
+  var rng = random.new(seed)
+  world = model.random_world(edit rng)
+  limits = Limits {
+    turns: rng.between(2, 4),
+    effort: if rng.chance(0.3) { rng.below(80) } else { 100_000 },
+  }
+
+  each_stretch(infer(playtest(world, edit rng), limits), (snapshots, explanations) => {
+    stories = shortest_stories(world, snapshots, 4)
+    for gap, explanation in explanations {
+      for at, turn in explanation.turns {
+        marked =
+          explanation.turns.count(each => each.move == turn.move and each.certainty != :guess)
+        for story in stories {
+          expect story.gaps[gap].count(move => move == turn.move) >= marked
+          if turn.certainty == :certain { expect story.gaps[gap].get(at) == turn.move }
+        }
+      }
+    }
+  })
+}
+
+test "with one gap, every move that the shortest stories share is marked certain" (seed: u32) {
+  var rng = random.new(seed)
+  world = model.random_world(edit rng)
+  var record = playtest(world, edit rng)
+  record.snapshots.truncate(2)
+  [:explained(explanation)] = infer(record, Limits { ..roomy, turns: 4 }).gaps else return
+  ways = shortest_stories(world, record.snapshots, 4).map(story => story.gaps[0])
+  for at, turn in explanation.turns {
+    expect (turn.certainty == :certain) == ways.all(way => way[at] == turn.move)
+    expect explanation.turns.any(each => each.move == turn.move and each.certainty != :guess)
+      == ways.all(way => way.has(turn.move))
+  }
+}
