@@ -1,1 +1,59 @@
-fn main() {}
+// replay RECORD [-o FILE] [--turns N] [--effort N]
+import cli
+import io
+import printf
+import system
+import ./record
+import ./replay { Replay }
+import ./search { Limits, TurnLimit }
+import ./wording
+
+// Infers the moves between snapshots of a board game, and lists them.
+data Options {
+  record: cli.FileOrDash,    // the game and its snapshots, or - for standard input
+  out: cli.File?,            // save to this file, and don't print
+  turns: TurnLimit = 10,     // the most turns between two snapshots, counting every side's
+  effort: Size = 5_000_000,  // the most moves to try between two snapshots
+}
+
+Options is cli.Cli { record as "RECORD", out as "-o --out FILE" }
+
+table Trouble | exit_code: u8 {
+  mistake     | 1
+  unreadable  | 2
+  unwritable  | 3
+}
+
+data Failure { trouble: Trouble, message: Text }
+
+fn read_text(options: Options) -> Text {
+  path = options.record.path()
+  if path is some(input) and options.out is some(out) and io.is_same_file(input, out.path()) {
+    fail Failure { trouble: :unreadable, message: "the output would overwrite the record" }
+  }
+
+  io.reader_or_stdin(path).read_all().into_text()
+    else fail Failure { trouble: :mistake, message: "the record isn't UTF-8 text" }
+}
+
+fn run(options: Options) {
+  text = read_text(options) catch io.Error(e) {
+    fail Failure { trouble: :unreadable, message: "{e}" }
+  }
+
+  playtest = record.parse(text) catch e { fail Failure { trouble: :mistake, message: "{e}" } }
+  inferred = replay.infer(playtest, Limits { turns: options.turns, effort: options.effort })
+  output = wording.listing(inferred).map(line => "{printf.replace_control_chars(line)}\n").join("")
+  io.save_or_print(options.out?.path(), add => add(output)) catch e {
+    fail Failure { trouble: :unwritable, message: "{e}" }
+  }
+}
+
+fn main() -> u8 {
+  options = cli.read<Options>("replay") catch e { return cli.report(e) }
+  run(options) catch e {
+    return io.report(e.trouble.exit_code, "replay: {system.unquoted_line(e.message)}")
+  }
+
+  0
+}

@@ -1,0 +1,84 @@
+// These tests run the real main on a simulated machine.
+import server/scenarios { CommandResult, read_file, run_command }
+
+const chase = """
+  title Chase
+  board
+    o-o-o-o
+    | | | |
+    o-o-o-o
+  side Fox orange
+  side Geese white
+  piece F fox of Fox
+    step
+    capture by jump
+  piece G goose of Geese
+    step
+  snapshot Start
+    next Fox
+    F G . .
+    . . . .
+  snapshot
+    . . F .
+    . . . .
+  snapshot
+    F . . .
+    . . . G
+  snapshot End
+    . . . .
+    . F G .
+  """
+
+const chase_listing = """
+  Chase
+
+  Start → Snapshot 2
+    1 turn, the only shortest explanation.
+    1. Fox: fox a2 × c2, takes goose b2 (certain)
+
+  Snapshot 2 → Snapshot 3
+    CUT. No move could add the extra goose.
+
+  Snapshot 3 → End
+    3 turns, one of 2 shortest explanations.
+    1. Fox: fox a2 → b2 (guess)
+    2. Geese: goose d1 → c1 (certain)
+    3. Fox: fox b2 → b1 (guess)
+
+  """
+
+fn with_tool(scene: fn()) {
+  scenarios.run(main, autostart: false, files: [("chase", chase)], scene)
+}
+
+fn failed(exit_code: u8, message: Str) -> CommandResult {
+  CommandResult { exit_code, stderr: "replay: {message}\n" }
+}
+
+test "the moves are listed, from a file or from standard input" with scenarios {
+  with_tool(() => {
+    expect run_command("chase") == CommandResult { stdout: chase_listing }
+    expect run_command("- -o out", input: chase) == CommandResult {}
+    expect read_file("out") == chase_listing
+  })
+}
+
+test "the search's limits can be set" with scenarios {
+  with_tool(() => {
+    expect run_command("chase --turns 2").stdout.ends_with("CUT. No explanation within 2 turns.\n")
+    expect run_command("chase --effort 1").stdout.ends_with("gave up while trying 3 turns.\n")
+    expect run_command("chase --turns 1001").exit_code == 2
+    expect run_command("chase --effort -1").exit_code == 2
+  })
+}
+
+test "each failure has its message and its exit code" with scenarios {
+  with_tool(() => {
+    expect run_command("-", input: " step")
+      == failed(1, "line 1: this line is indented, but has no heading above it")
+    expect run_command("x") == failed(2, "\"x\": no such file or folder")
+    expect run_command("chase -o chase") == failed(2, "the output would overwrite the record")
+    expect read_file("chase") == chase
+    expect run_command("chase -o no/out").exit_code == 3
+  })
+}
