@@ -5,6 +5,7 @@ import ./board { Direction }
 import ./game {
   Capture, Color, Game, Hop, Manner, Move, Piece, Position, Rule, Side, SideIndex, Whom,
 }
+import ./record { Record, Snapshot }
 import ./samples
 
 pub data World { game: Game, width: Size, height: Size }
@@ -155,4 +156,21 @@ pub fn World.wander(
     position = turn.position
     side = (side + 1) % @game.sides.size
   }
+}
+
+// Plays a random game, and notes it down now and then. Some snapshots are from another game.
+pub fn World.playtest(self, edit rng: Rng) -> Record {
+  var snapshots = List<Snapshot>(), position = @random_position(edit rng), side: SideIndex = 0
+  for _ in 0..rng.between(2, 4) {
+    snapshots.push(Snapshot {
+      label: "",
+      position,
+      next: if rng.chance(0.3) { side } else { none },
+    })
+
+    @wander(edit rng, edit position, edit side, rng.below(5))
+    if rng.chance(0.1) { position = @random_position(edit rng) }
+  }
+
+  Record { title: "", game: @game, snapshots }
 }

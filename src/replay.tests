@@ -1,4 +1,4 @@
-import random { Rng }
+import random
 import ./game { Hop, Rule }
 import ./model { World }
 import ./samples { duel, grid }
@@ -43,23 +43,6 @@ test "the check rejects a missing gap, a wrong ending, an illegal move and a mov
   expect not is_faithful(walk([(".A..B", none), ("..A.B", 0)]), [amber_steps(1, 2)])
   twice = walk([("A...B", none), (".A..B", none), ("..A.B", none)])
   expect not is_faithful(twice, [amber_steps(0, 1), amber_steps(1, 2)])
-}
-
-// Plays a random game, and notes it down now and then. Some snapshots are from another game.
-fn playtest(world: World, edit rng: Rng) -> Record {
-  var snapshots = List<Snapshot>(), position = world.random_position(edit rng), side: SideIndex = 0
-  for _ in 0..rng.between(2, 4) {
-    snapshots.push(Snapshot {
-      label: "",
-      position,
-      next: if rng.chance(0.3) { side } else { none },
-    })
-
-    world.wander(edit rng, edit position, edit side, rng.below(5))
-    if rng.chance(0.1) { position = world.random_position(edit rng) }
-  }
-
-  Record { title: "", game: world.game, snapshots }
 }
 
 // One way to have played a stretch of gaps: how each gap went, and whose turn it is at the end.
@@ -112,7 +95,7 @@ test "a replay is a shortest story, judged as the model would, and is cut only w
 ) {
   var rng = random.new(seed)
   world = model.random_world(edit rng)
-  replay = infer(playtest(world, edit rng), Limits { ..roomy, turns: 3 })
+  replay = infer(world.playtest(edit rng), Limits { ..roomy, turns: 3 })
   var from = 0
   each_stretch(replay, (snapshots, explanations) => {
     stories = shortest_stories(world, snapshots, 3)
@@ -142,7 +125,7 @@ test "a certain move is in every shortest story, even those beyond the search's 
     effort: if rng.chance(0.3) { rng.below(80) } else { 100_000 },
   }
 
-  each_stretch(infer(playtest(world, edit rng), limits), (snapshots, explanations) => {
+  each_stretch(infer(world.playtest(edit rng), limits), (snapshots, explanations) => {
     stories = shortest_stories(world, snapshots, 4)
     for gap, explanation in explanations {
       for at, turn in explanation.turns {
@@ -160,7 +143,7 @@ test "a certain move is in every shortest story, even those beyond the search's 
 test "with one gap, every move that the shortest stories share is marked certain" (seed: u32) {
   var rng = random.new(seed)
   world = model.random_world(edit rng)
-  var record = playtest(world, edit rng)
+  var record = world.playtest(edit rng)
   record.snapshots.truncate(2)
   [:explained(explanation)] = infer(record, Limits { ..roomy, turns: 4 }).gaps else return
   ways = shortest_stories(world, record.snapshots, 4).map(story => story.gaps[0])
