@@ -1,17 +1,19 @@
-// replay RECORD [-o FILE] [--turns N] [--effort N]
+// replay RECORD [-o FILE] [--list] [--turns N] [--effort N]
 import cli
 import io
 import printf
 import system
+import ./picture
 import ./record
 import ./replay { Replay }
 import ./search { Limits, TurnLimit }
 import ./wording
 
-// Infers the moves between snapshots of a board game, and lists them.
+// Infers the moves between snapshots of a board game, and animates them as an SVG.
 data Options {
   record: cli.FileOrDash,    // the game and its snapshots, or - for standard input
   out: cli.File?,            // save to this file, and don't print
+  list: Bool,                // list the moves as text, in place of the SVG
   turns: TurnLimit = 10,     // the most turns between two snapshots, counting every side's
   effort: Size = 5_000_000,  // the most moves to try between two snapshots
 }
@@ -36,6 +38,10 @@ fn read_text(options: Options) -> Text {
     else fail Failure { trouble: :mistake, message: "the record isn't UTF-8 text" }
 }
 
+fn listing(inferred: Replay) -> Text {
+  wording.listing(inferred).map(line => "{printf.replace_control_chars(line)}\n").join("")
+}
+
 fn run(options: Options) {
   text = read_text(options) catch io.Error(e) {
     fail Failure { trouble: :unreadable, message: "{e}" }
@@ -43,7 +49,7 @@ fn run(options: Options) {
 
   playtest = record.parse(text) catch e { fail Failure { trouble: :mistake, message: "{e}" } }
   inferred = replay.infer(playtest, Limits { turns: options.turns, effort: options.effort })
-  output = wording.listing(inferred).map(line => "{printf.replace_control_chars(line)}\n").join("")
+  output = if options.list { listing(inferred) } else { picture.draw(inferred) }
   io.save_or_print(options.out?.path(), add => add(output)) catch e {
     fail Failure { trouble: :unwritable, message: "{e}" }
   }

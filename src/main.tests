@@ -57,16 +57,18 @@ fn failed(exit_code: u8, message: Str) -> CommandResult {
 
 test "the moves are listed, from a file or from standard input" with scenarios {
   with_tool(() => {
-    expect run_command("chase") == CommandResult { stdout: chase_listing }
-    expect run_command("- -o out", input: chase) == CommandResult {}
+    expect run_command("chase --list") == CommandResult { stdout: chase_listing }
+    expect run_command("- --list -o out", input: chase) == CommandResult {}
     expect read_file("out") == chase_listing
   })
 }
 
 test "the search's limits can be set" with scenarios {
   with_tool(() => {
-    expect run_command("chase --turns 2").stdout.ends_with("CUT. No explanation within 2 turns.\n")
-    expect run_command("chase --effort 1").stdout.ends_with("gave up while trying 3 turns.\n")
+    expect run_command("chase --list --turns 2").stdout
+      .ends_with("CUT. No explanation within 2 turns.\n")
+    expect run_command("chase --list --effort 1").stdout
+      .ends_with("gave up while trying 3 turns.\n")
     expect run_command("chase --turns 1001").exit_code == 2
     expect run_command("chase --effort -1").exit_code == 2
   })
@@ -80,5 +82,16 @@ test "each failure has its message and its exit code" with scenarios {
     expect run_command("chase -o chase") == failed(2, "the output would overwrite the record")
     expect read_file("chase") == chase
     expect run_command("chase -o no/out").exit_code == 3
+  })
+}
+
+test "the picture dashes each guess, lifts each capture and labels each cut" with scenarios {
+  with_tool(() => {
+    drawn = run_command("chase").stdout
+    (_, some(onward)) = drawn.cut_text("<g id='trails'") else panic("no trails")
+    trails = onward.cut_text("<g id='pieces'>").0.lines().filter(line => line.contains("<path"))
+    expect trails.map(trail => trail.contains("stroke-dasharray")) == [false, true, false, true]
+    expect drawn.count("values='1;.9;0'") == 1
+    expect drawn.contains(">CUT<") and drawn.contains(">No move could add the extra goose.<")
   })
 }
