@@ -12,6 +12,10 @@ pub const center = Point { x: left + side / 2.0, y: top + side / 2.0 }
 const margin = 52.0
 const largest_piece = 30.0
 
+pub fn square(style: Str) -> Text {
+  "<rect x='{left}' y='{top}' width='{side}' height='{side}' rx='18' {style}/>"
+}
+
 // `radius` is that of a piece.
 pub data Layout { points: List<Point>, radius: F64 }
 

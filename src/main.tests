@@ -95,3 +95,23 @@ test "the picture dashes each guess, lifts each capture and labels each cut" wit
     expect drawn.contains(">CUT<") and drawn.contains(">No move could add the extra goose.<")
   })
 }
+
+test "the captions name each snapshot and move, and nothing in a name becomes markup"
+    with scenarios {
+  with_tool(() => {
+    drawn = run_command("chase").stdout
+    for caption in [
+      "◆ As written down: End",
+      "Fox: fox a2 × c2",
+      "certain · takes goose b2",
+      "2 guesses",
+    ] {
+      expect drawn.contains(">{caption}<")
+    }
+
+    var hostile: Text = chase
+    for name in ["Chase", "Start", "Geese", "goose"] { hostile = hostile.replace(name, "<script>") }
+    escaped = run_command("-", input: hostile).stdout
+    expect escaped.contains("&lt;script&gt;") and not escaped.contains("<script")
+  })
+}

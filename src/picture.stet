@@ -1,4 +1,5 @@
 // Draws a replay as an animated SVG.
+import ./captions
 import ./game { Color, Piece, Symbol }
 import ./layout { Layout, center }
 import ./replay { Replay, Turn }
@@ -26,6 +27,7 @@ pub fn draw(replay: Replay) -> Text {
     "<g id='trails' fill='none'>\n{painter.trails()}</g>\n",
     "<g id='pieces'>\n{painter.pieces()}</g>\n",
     "<g id='cuts'>\n{painter.cuts()}</g>\n",
+    captions.draw(replay, film),
     "</svg>\n",
   ].join("")
 }
@@ -66,10 +68,6 @@ fn Painter.piece_shape(self, piece: Piece) -> Text {
   ].join("")
 }
 
-fn square(style: Str) -> Text {
-  "<rect x='{layout.left}' y='{layout.top}' width='{layout.side}' height='{layout.side}' rx='18' {style}/>"
-}
-
 fn Painter.board(self) -> Text {
   board = @replay.record.game.board
   radius = @layout.radius
@@ -87,7 +85,7 @@ fn Painter.board(self) -> Text {
   }
 
   [
-    square("fill='{wood}'"),
+    layout.square("fill='{wood}'"),
     "<path d='{lines}' stroke='{groove}' stroke-width='{number(radius / 12.0)}'/>\n",
     "<g fill='{svg.paper}'>{spaces}</g>",
   ].join("")
@@ -168,7 +166,7 @@ fn Painter.cuts(self) -> Text {
         span,
         [
           "<animate attributeName='opacity' values='0;1;1;0' keyTimes='0;.1;.9;1' {svg.timing(span)}/>",
-          square("fill='{svg.ink}'"),
+          layout.square("fill='{svg.ink}'"),
           "<path d='M{layout.left} {center.y}h{layout.side}' stroke='{svg.alarm}' stroke-width='96'/>",
           heading.at(center.x, center.y + 19.0, "CUT"),
           line.at(center.x, center.y - 76.0, wording.gap_words(@replay.record, index)),

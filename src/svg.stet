@@ -69,10 +69,15 @@ pub data Label {
   is_bold: Bool = false,
 }
 
+// The viewer chooses the font, so this is an estimate of the text's width at a size of 1.
+fn Label.unit_width(self, text: Str) -> F64 {
+  F64(max(unicode.display_width(text), 1)) * (if @is_bold { 0.62 } else { 0.55 })
+}
+
+pub fn Label.width(self, text: Str) -> F64 { min(@size * @unit_width(text), @room) }
+
 pub fn Label.at(self, x: F64, y: F64, text: Str) -> Text {
-  // The viewer chooses the font, so this is an estimate of a letter's width over its size.
-  width = F64(max(unicode.display_width(text), 1)) * (if @is_bold { 0.62 } else { 0.55 })
-  size = number(min(@size, @room / width))
+  size = number(@width(text) / @unit_width(text))
   weight = if @is_bold { " font-weight='bold'" } else { "" }
   style = "font-size='{size}' text-anchor='{@anchor}' fill='{@fill}'{weight}"
   "<text x='{number(x)}' y='{number(y)}' {style}>{escape(text)}</text>"
