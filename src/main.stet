@@ -15,7 +15,7 @@ data Options {
   out: cli.File?,            // save to this file, and don't print
   list: Bool,                // list the moves as text, in place of the SVG
   turns: TurnLimit = 10,     // the most turns between two snapshots, counting every side's
-  effort: Size = 5_000_000,  // the most moves to try between two snapshots
+  effort: Size = 5_000_000,  // about how many steps and jumps to try between two snapshots
 }
 
 Options is cli.Cli { record as "RECORD", out as "-o --out FILE" }

@@ -2,14 +2,26 @@
 import ./board { Space }
 import ./game { Capture, Game, Hop, Move, Piece, Rule, SideIndex, Symbol, empty }
 
-// Chains of jumps can give a single position more moves than would fit in memory.
-pub data TooManyMoves {}
+// The work that a search may still do, which also bounds its memory. Listing a move costs one for
+// each of its hops, since a single position can have more chains of jumps than would fit in memory.
+pub data Effort { left: Size }
 
-pub fn legal_moves(game: Game, position: [Symbol], side: SideIndex, limit: Size) -> List<Move> {
+pub data OutOfEffort {}
+
+pub fn Effort.spend(edit self, amount: Size) {
+  @left = Size.of(@left - amount) else fail OutOfEffort {}
+}
+
+pub fn legal_moves(
+  game: Game,
+  position: [Symbol],
+  side: SideIndex,
+  edit effort: Effort,
+) -> List<Move> {
   var moves = List<Move>()
-  add_moves(edit moves, game, position, side, true, limit)
+  add_moves(edit moves, game, position, side, true, edit effort)
   if moves.is_empty() or not game.must_capture {
-    add_moves(edit moves, game, position, side, false, limit)
+    add_moves(edit moves, game, position, side, false, edit effort)
   }
 
   moves
@@ -22,7 +34,7 @@ fn add_moves(
   position: [Symbol],
   side: SideIndex,
   captures: Bool,
-  limit: Size,
+  edit effort: Effort,
 ) {
   for piece in game.pieces {
     if piece.side != side { continue }
@@ -30,7 +42,7 @@ fn add_moves(
       if rule.manner.captures != captures { continue }
       for from, symbol in position {
         if symbol == piece.symbol {
-          Mover { game, position, piece, rule }.add(edit moves, from, limit)
+          Mover { game, position, piece, rule }.add(edit moves, from, edit effort)
         }
       }
     }
@@ -40,25 +52,25 @@ fn add_moves(
 // One kind of piece, moving by one of its rules. `position` is as it was before the turn.
 type Mover { game: read Game, position: [Symbol], piece: read Piece, rule: read Rule }
 
-fn Mover.add(self, edit moves: List<Move>, from: Space, limit: Size) {
+fn Mover.add(self, edit moves: List<Move>, from: Space, edit effort: Effort) {
   must_go_on = @game.must_capture and @rule.manner.captures
   var unfinished = List<Move>(), move = Move { symbol: @piece.symbol, from, hops: [] }
   loop {
     var can_go_on = false
     @each_hop(move, hop => {
+      effort.spend(move.hops.size + 1)
       can_go_on = true
       longer = Move { symbol: move.symbol, from, hops: move.hops + [hop] }
       if @rule.chains { unfinished.push(longer) } else { moves.push(longer) }
     })
 
     if not move.hops.is_empty() and not (must_go_on and can_go_on) { moves.push(move) }
-    if moves.size > limit { fail TooManyMoves {} }
     move = unfinished.pop() else return
   }
 }
 
 // Visits each hop that could come next in a move.
-fn Mover.each_hop(self, move: Move, visit: fn(Hop)) {
+fn Mover.each_hop(self, move: Move, visit: fn(Hop) fails OutOfEffort) {
   at = move.to()
   if not @rule.manner.jumps {
     for to in @game.board.exits[at].neighbors {

@@ -3,8 +3,13 @@ import ./game { Whom, play }
 import ./model
 import ./samples { duel, grid, notation }
 
+fn moves_of(game: Game, position: [Symbol], side: SideIndex, left: Size = 10_000) -> List<Move> {
+  var effort = Effort { left }
+  legal_moves(game, position, side, edit effort)
+}
+
 fn amber_moves(game: Game, position: Str) -> Text {
-  legal_moves(game, position.bytes, 0, 1000).map(move => notation(game, move)).sorted().join(" ")
+  moves_of(game, position.bytes, 0).map(move => notation(game, move)).sorted().join(" ")
 }
 
 const step = Rule { manner: :step }
@@ -27,7 +32,7 @@ test "a jump needs the right piece to pass over, and room to land" {
 test "a capture by step takes the enemy's space" {
   game = duel(grid(4, 1), [Rule { manner: :capture_by_step }])
   expect amber_moves(game, "AAB.") == "b1xc1"
-  expect play("AAB.".bytes, legal_moves(game, "AAB.".bytes, 0, 9)[0]) == "A.A.".bytes
+  expect play("AAB.".bytes, moves_of(game, "AAB.".bytes, 0)[0]) == "A.A.".bytes
 }
 
 test "a chain may stop early, unless captures are required" {
@@ -40,15 +45,18 @@ test "only a chain that captures may come back to where it began" {
   ring = ".B." + "B.B" + "AB."
   game = duel(grid(3, 3), [capture_chain], true)
   expect amber_moves(game, ring) == "a1xa3xc3xc1xa1 a1xc1xc3xa3xa1"
-  expect play(ring.bytes, legal_moves(game, ring.bytes, 0, 9)[0]) == "......A..".bytes
+  expect play(ring.bytes, moves_of(game, ring.bytes, 0)[0]) == "......A..".bytes
   expect amber_moves(duel(grid(3, 3), [Rule { manner: :jump, chains: true }]), ring)
     == "a1-a3 a1-a3-c3 a1-a3-c3-c1 a1-c1 a1-c1-c3 a1-c1-c3-a3"
 }
 
-test "listing gives up past its limit" {
+test "listing gives up when the effort runs out, and a chain costs its length" {
+  chains = duel(grid(5, 1), [capture_chain])
+  expect moves_of(chains, "AB.B.".bytes, 0, 3).size == 2
+  expect moves_of(chains, "AB.B.".bytes, 0, 2) fails OutOfEffort {}
   game = duel(grid(3, 1), [step])
-  expect legal_moves(game, ".A.".bytes, 0, 2).size == 2
-  expect legal_moves(game, ".A.".bytes, 0, 1) fails TooManyMoves {}
+  expect moves_of(game, ".A.".bytes, 0, 2).size == 2
+  expect moves_of(game, ".A.".bytes, 0, 1) fails OutOfEffort {}
 }
 
 test "the moves, and what they do, match the model's" (seed: u32) {
@@ -56,7 +64,7 @@ test "the moves, and what they do, match the model's" (seed: u32) {
   world = model.random_world(edit rng)
   position = world.random_position(edit rng)
   for side in 0..world.game.sides.size {
-    moves = legal_moves(world.game, position, side, 1000)
+    moves = moves_of(world.game, position, side)
     expected = world.turns(position, side)
     expect moves.size == expected.size
     for turn in expected {

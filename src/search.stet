@@ -1,6 +1,6 @@
 // Searches one gap for the shortest ways from a snapshot to the next.
 import ./game { Game, Position, SideIndex, Symbol, play }
-import ./moves { legal_moves }
+import ./moves { Effort, legal_moves }
 import ./outlook { Outlook }
 import ./record { Snapshot }
 import ./routes { Edge, Node, Routes, goal }
@@ -8,7 +8,10 @@ import ./routes { Edge, Node, Routes, goal }
 // The search recurses once for each turn, and this keeps it well within the stack.
 pub type TurnLimit = Int where 0 <= it <= 1000
 
-// How many turns a gap may take, and how many moves may be tried in searching it.
+// Remembering a position of a large board takes memory, so that costs effort too.
+const spaces_per_effort = 64
+
+// How many turns a gap may take, and about how many steps and jumps may be tried in searching it.
 pub data Limits { turns: TurnLimit, effort: Size }
 
 // The shortest way across a gap, given who moves `first` in it and whose turn is `next` after it.
@@ -22,7 +25,13 @@ pub data Findings { routes: Routes, links: List<Link>, stopped_at: Size? }
 pub fn search(game: Game, before: Snapshot, after: Snapshot, limits: Limits) -> Findings {
   var links = untried_links(game, before, after), stopped_at: Size? = none
   outlook = Outlook(game, after.position)
-  var explorer = Explorer { game, target: after.position, outlook, effort_left: limits.effort }
+  var explorer = Explorer {
+    game,
+    target: after.position,
+    outlook,
+    effort: Effort { left: limits.effort },
+  }
+
   for turns in 0..=limits.turns {
     explorer.try_links(edit links, before.position, turns) catch _ {
       stopped_at = turns
@@ -53,7 +62,7 @@ type Explorer {
   game: read Game,
   target: [Symbol],
   outlook: Outlook,
-  effort_left: Size,
+  effort: Effort,
   routes: Routes = Routes.new(),
   // A state is only entered once it's fully explored, so running out of effort leaves none half
   // done.
@@ -79,8 +88,8 @@ fn Explorer.explore(edit self, take state: State) -> Node? {
   if @outlook.is_hopeless(state.position, state.side, state.turns_left) { return none }
   if @explored.get(state) is some(known) { return known }
 
-  moves = legal_moves(@game, state.position, state.side, @effort_left)
-  @effort_left -= moves.size
+  @effort.spend(state.position.size / spaces_per_effort)
+  moves = legal_moves(@game, state.position, state.side, edit @effort)
   side = @game.side_after(state.side)
   var onward = List<Edge>()
   for move in take moves {
