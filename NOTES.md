@@ -16,3 +16,17 @@
 4. If a gap can be explained within the search's limits, I'm shown a shortest explanation.
 5. A gap with no explanation is a cut whose label says why. No moves are made up to cross it.
 6. A mistake in my file is reported with its line, and never read as some other game.
+
+## Other rules
+- If a gap's explanations can't follow on from the turn order of the gaps before it, that later gap
+  is the one that's cut. After a cut any side may move, unless the snapshot says who's next.
+- If an explanation beyond `--turns` or `--effort` could be as short overall as the one shown, the
+  moves that it might replace are all guesses, and the caption says that the limits leave other ways
+  open. Higher limits may also explain a cut, which can change the turn order on each side of it.
+- Two moves are the same only if the same kind of piece takes the same path and captures the same
+  kinds. Pieces of one kind aren't told apart.
+- A move that's shown twice in a gap is certain only as many times as every explanation has it.
+- A side with no legal move, or no pieces left, ends the game.
+- Two equal snapshots take no turns, unless the turn order needs some.
+- Any slant counts as a diagonal, and a jump's direction is from where it starts to where it lands.
+- The replay loops. A viewer that can't animate shows the first snapshot.
