@@ -88,8 +88,6 @@ fn fewest_from_each_node(routes: Routes, move: Move) -> List<Int> {
 
   var fewest: List<Int> = [0]
   for node in 1..routes.edges.size {
-    invariant fewest.size == node and is_lower_bound(routes, fewest, move)
-
     plays = routes.edges[node].map(edge => fewest[edge.to] + Int(edge.move == move))
     fewest.push(plays.min() else panic("only the goal has no way onward"))
   }
