@@ -20,7 +20,7 @@ between, and draws them as an animated SVG that plays in a browser.
 | `-o FILE` | Save to a file, and don't print. |
 | `--list` | List the moves as text, in place of the SVG. |
 | `--turns N` | The most turns between two snapshots, counting every side's. It's 10 by default, and at most 1,000. |
-| `--effort N` | About how many steps and jumps to try in each gap. The default of 5000000 takes a few seconds at most, and a few hundred MB. |
+| `--effort N` | About how many steps and jumps to try in each gap. A hard gap that uses up the default of 5000000 takes a few seconds, and up to a few hundred MB. |
 
 Name the record `-` to read standard input. The exit code is 0 for a replay, even one with cuts, 1
 for a mistake in the record, 2 for a wrong option or a file that can't be read, and 3 if the output
