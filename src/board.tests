@@ -1,3 +1,6 @@
+import random
+import ./model
+
 // The corners of a square, clockwise from its top left.
 fn square() -> Board {
   var board = Board.new()
@@ -48,4 +51,18 @@ test "directions and rows are as they look on paper" {
   expect board.direction(2, 0) == :up_left and board.direction(3, 1) == :up_right
   expect board.direction(1, 3) == :down_left and board.direction(0, 2) == :down_right
   expect board.rows() == [[0, 1], [3, 2]]
+}
+
+test "a board of any shape has the spaces, exits and directions of its sketch" (seed: u32) {
+  var rng = random.new(seed)
+  world = model.random_world(edit rng)
+  (board, sketch) = (world.game.board, world.sketch)
+  expect board.spaces == sketch.places
+  for from, exits in board.exits {
+    expect exits.neighbors.map(to => (to, to)).sorted() == sketch.walks(from, 1).sorted()
+    expect exits.jumps.map(jump => (jump.over, jump.to)).sorted() == sketch.walks(from, 2).sorted()
+    for to in 0..board.spaces.size {
+      if to != from { expect board.direction(from, to) == sketch.heading(from, to) }
+    }
+  }
 }

@@ -1,28 +1,20 @@
-// A slow and plain model of the rules, written from README.md. It knows only square grids, works
-// in rows and columns, and calls none of the program's logic. It also makes up random playtests.
+// A slow and plain model of the rules, written from README.md. It plays on a sketch of the board,
+// and calls none of the program's logic. It also makes up random playtests.
 import random { Rng }
 import ./board { Direction }
 import ./game {
   Capture, Color, Game, Hop, Manner, Move, Piece, Position, Rule, Side, SideIndex, Whom,
 }
+import ./outline
 import ./record { Record, Snapshot }
-import ./samples
+import ./rulebook
+import ./sketch { Sketch, random_sketch }
 
-pub data World { game: Game, width: Size, height: Size }
+// The game's board is what the program reads from the sketch, and the model never looks at it.
+pub data World { game: Game, sketch: Sketch }
 
 // A move, and the position after it.
 pub data Turn { move: Move, position: Position }
-
-const headings: [(Direction, Int, Int)] = [
-  (:up, -1, 0),
-  (:down, 1, 0),
-  (:left, 0, -1),
-  (:right, 0, 1),
-]
-
-fn World.space_at(self, row: Int, column: Int) -> Size? {
-  if 0 <= row < @height and 0 <= column < @width { row * @width + column } else { none }
-}
 
 fn World.piece_on(self, position: [u8], space: Size) -> Piece? {
   try @game.pieces.first_where(piece => piece.symbol == position[space])
@@ -34,11 +26,8 @@ fn World.extend(self, turn: Turn, at: Size, rule: Rule) -> List<Turn> {
   is_jump = rule.manner is :jump | :capture_by_jump
   is_capture = rule.manner is :capture_by_step | :capture_by_jump
   var longer = List<Turn>()
-  for (direction, down, right) in headings {
-    if not rule.directions.has(direction) { continue }
-    (row, column) = (at / @width, at % @width)
-    near = @space_at(row + down, column + right) else continue
-    to = if is_jump { @space_at(row + 2 * down, column + 2 * right) else continue } else { near }
+  for (near, to) in @sketch.walks(at, if is_jump { 2 } else { 1 }) {
+    if not rule.directions.has(@sketch.heading(at, to)) { continue }
     if rule.manner != :step {
       other = @piece_on(turn.position, near) else continue
       if rule.whom == (if other.side == mover.side { :enemies } else { :friends }) { continue }
@@ -112,7 +101,8 @@ pub fn World.explanations(
 
 // Makes up a game for one to three sides, which may have two kinds of piece on a side.
 pub fn random_world(edit rng: Rng) -> World {
-  (width, height) = (rng.between(3, 5), rng.between(1, 3))
+  sketch = random_sketch(edit rng)
+  board = rulebook.read_game(outline.sections("{sketch.text}side A red\npiece A ant of A")).board
   side_count = [1, 2, 2, 2, 3][rng.below(5)]
   var pieces = List<Piece>()
   for index in 0..side_count + rng.below(2) {
@@ -128,13 +118,13 @@ pub fn random_world(edit rng: Rng) -> World {
   }
 
   sides = List.filled_by(side_count, index => Side { name: "Side{index}", color: Color.all[index] })
-  game = Game { board: samples.grid(width, height), sides, pieces, must_capture: rng.chance(0.3) }
-  World { game, width, height }
+  game = Game { board, sides, pieces, must_capture: rng.chance(0.3) }
+  World { game, sketch }
 }
 
 pub fn World.random_position(self, edit rng: Rng) -> Position {
   pieces = @game.pieces
-  var position = List.filled(@width * @height, u8('.'))
+  var position = List.filled(@sketch.places.size, u8('.'))
   for index in 0..min(rng.between(2, 6), position.size - 1) {
     position[index] = pieces[index % pieces.size].symbol
   }
@@ -173,4 +163,26 @@ pub fn World.playtest(self, edit rng: Rng) -> Record {
   }
 
   Record { title: "", game: @game, snapshots }
+}
+
+test "the random games have each kind of hop that a square grid lacks" {
+  var rng = random.new(1), seen = Set<Text>()
+  for _ in 0..400 {
+    world = random_world(edit rng)
+    sketch = world.sketch
+    for turn in world.turns(world.random_position(edit rng), 0) {
+      (from, hop) = (turn.move.from, turn.move.hops[0])
+      if sketch.heading(from, hop.to).is_diagonal { seen.add("diagonal") }
+      over = hop.over else continue
+      if sketch.heading(from, over) != sketch.heading(over, hop.to) { seen.add("bent") }
+      if sketch.walks(from, 2).count(walk => walk.1 == hop.to) > 1 { seen.add("two ways round") }
+      if sketch.lines.any(
+        line => line[..2] == [over, hop.to] and line.last_items(2) == [from, over]
+      ) {
+        seen.add("over a ring's seam")
+      }
+    }
+  }
+
+  expect seen.keys().sorted() == ["bent", "diagonal", "over a ring's seam", "two ways round"]
 }
