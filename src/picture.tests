@@ -1,0 +1,157 @@
+import random
+import ./game { Game, Move, play }
+import ./model
+import ./record
+import ./replay { Cut, Explanation }
+import ./search { Limits }
+import ./viewer { Frame, Trail }
+
+// Watches the whole SVG, which has to show each snapshot in turn, with its gap between them.
+fn check_picture(inferred: Replay) {
+  (game, snapshots) = (inferred.record.game, inferred.record.snapshots)
+  frames = viewer.watch(draw(inferred))
+  expect frames[0].names == game.board.spaces.map(place => place.name)
+  parts = frames.chunks_by(frame => frame.banner.is_empty()).list()
+  expect parts.size == 2 * snapshots.size - 1
+  for index, snapshot in snapshots {
+    for frame in parts[2 * index] {
+      expect frame.banner == ["◆ As written down: {snapshot.label}"]
+      expect frame.resting == snapshot.position
+      expect frame.moving.is_empty() and frame.lifted.is_empty() and frame.curtain.is_empty()
+      expect frame.trails.all(trail => trail.is_faint)
+      played = if inferred.gaps.get(index - 1) is some(:explained(each)) { each.turns } else { [] }
+      check_trails(game, frame.trails, played)
+    }
+  }
+
+  for index, gap in inferred.gaps {
+    scene = parts[2 * index + 1]
+    heading = "{snapshots[index].label} → {snapshots[index + 1].label}"
+    expect scene.all(frame => frame.panel[0] == heading)
+    expect scene[0].resting == snapshots[index].position
+    expect scene[scene.size - 1].resting == snapshots[index + 1].position
+    match gap {
+      :explained(explanation) => check_moves(game, scene, explanation)
+      :cut(cut) => check_cut(game, scene, heading, cut)
+    }
+  }
+}
+
+fn check_cut(game: Game, scene: [Frame], heading: Text, cut: Cut) {
+  for at, frame in scene {
+    expect frame.curtain == ["CUT", heading, wording.cut_words(game, cut)]
+    expect frame.trails.is_empty() and frame.moving.is_empty() and frame.lifted.is_empty()
+    if at > 0 and frame.resting != scene[at - 1].resting { expect frame.is_board_hidden }
+  }
+}
+
+fn check_moves(game: Game, scene: [Frame], explanation: Explanation) {
+  expect scene.all(frame => frame.curtain.is_empty())
+  if explanation.turns.is_empty() {
+    expect scene is [Frame { moving: [], lifted: [], trails: [], .. }]
+    return
+  }
+
+  // A turn begins when its trail appears.
+  turns = scene.chunks_by(frame => frame.trails.size).list()
+  expect turns.size == explanation.turns.size
+  var position = copy scene[0].resting
+  for at, turn in explanation.turns {
+    for frame in turns[at] {
+      check_trails(game, frame.trails, explanation.turns[..at + 1])
+      expect frame.trails.map(trail => trail.is_faint) == List.filled(at, true) + [false]
+      check_caption(game, frame.panel.last_items(3), at + 1, turn)
+    }
+
+    check_move(turns[at], position, turn.move)
+    position = play(position, turn.move)
+  }
+}
+
+fn legs(move: Move) -> List<(Size, Size)> {
+  stops = [move.from] + move.hops.map(hop => hop.to)
+  List.filled_by(move.hops.size, at => (stops[at], stops[at + 1]))
+}
+
+fn check_trails(game: Game, trails: [Trail], turns: [Turn]) {
+  expect trails.size == turns.size
+  for at, turn in turns {
+    expect trails[at].strokes.map(stroke => (stroke.curve.from, stroke.curve.to)) == legs(turn.move)
+    for stroke in trails[at].strokes {
+      expect stroke.is_dashed == (turn.certainty == :guess)
+      expect stroke.color == game.sides[game.piece(turn.move.symbol).side].color.trail
+    }
+  }
+}
+
+fn check_caption(game: Game, row: [Text], count: Int, turn: Turn) {
+  side = game.sides[game.piece(turn.move.symbol).side]
+  expect row[0] == "{count}" and row[1] == "{side.name}: {wording.move_words(game, turn.move)}"
+  expect row[2].cut_text(" · ").0 == match turn.certainty {
+    :certain => "certain"
+    :certain_in_some_order => "certain, order guessed"
+    :guess => "guess"
+  }
+}
+
+// The piece travels along its trail, each one that it captures is lifted, and no other stirs.
+fn check_move(frames: [Frame], before: [Symbol], move: Move) {
+  after = play(before, move)
+  expect frames[0].resting == before and frames[frames.size - 1].resting == after
+  var traveled = List<(Size, Size)>(), lifted = List<(Size, Symbol)>(), others = copy before
+  others[move.from] = '.'
+  for frame in frames {
+    for (symbol, curve) in frame.moving {
+      if traveled.last() != (curve.from, curve.to) { traveled.push((curve.from, curve.to)) }
+      expect symbol == move.symbol and frame.moving.size == 1
+      expect frame.trails[frame.trails.size - 1].strokes[traveled.size - 1].curve.runs_along(curve)
+    }
+
+    for (space, symbol) in frame.lifted {
+      if lifted.has((space, symbol)) { continue }
+      expect move.hops[traveled.size - 1].capture?.space == space
+      lifted.push((space, symbol))
+      others[space] = '.'
+    }
+
+    expect frame.resting
+      == if traveled.is_empty() { before } else if frame.moving.is_empty() { after } else { others }
+  }
+
+  expect traveled == legs(move)
+  expect lifted == move.hops.filter_map(hop => hop.capture.map(each => (each.space, each.symbol)))
+}
+
+test "the SVG of a random playtest shows its snapshots, moves and cuts, and nothing else" (
+  seed: u32,
+) {
+  var rng = random.new(seed)
+  var playtest = model.random_world(edit rng).playtest(edit rng)
+  for index, edit snapshot in playtest.snapshots { snapshot.label = "Shot {index}" }
+  check_picture(replay.infer(playtest, Limits { turns: 4, effort: 100_000 }))
+}
+
+const examples = embed "../examples/"
+
+test "so do the SVGs of the examples, with their rings and chains of captures" {
+  for (_, bytes) in examples {
+    check_picture(replay.infer(record.parse(bytes.utf8_lossy()), Limits {
+      turns: 10,
+      effort: 100_000,
+    }))
+  }
+}
+
+test "so does a gap whose moves take a second page, and each kind of cut" {
+  row = "board\n {"o-".repeat(9)}o\n"
+  sides = ["A", "B"].map(name => "side {name} red\npiece {name} ant of {name}\n step\n").join("")
+  shots = ["A........B", ".......A.B", "AA.......B", "A.A......B", "A..A.....B"]
+  playtest = record.parse(row + sides + shots.map(shot => "snapshot\n {shot}\n").join(""))
+  long = replay.infer(playtest, Limits { turns: 13, effort: 100_000 })
+  expect long.gaps is [:explained(first), :cut(:piece_appears(_)), ..] and first.turns.size == 13
+  short = replay.infer(playtest, Limits { turns: 1, effort: 100_000 })
+  expect short.gaps is [:cut(:too_far(_)), _, _, :cut(:out_of_turn)]
+  hurried = replay.infer(playtest, Limits { turns: 13, effort: 3 })
+  expect hurried.gaps is [:cut(:gave_up(_)), ..]
+  for inferred in [long, short, hurried] { check_picture(inferred) }
+}

@@ -1,0 +1,218 @@
+// Reads an SVG back as a viewer would, into what's on screen from moment to moment. It knows
+// nothing of the storyboard or the layout, and finds the spaces by the circles that are drawn.
+
+data Element { tag: Text, attributes: Map<Text, Text>, text: Text, children: List<Element> = [] }
+
+fn parse(svg: Str) -> Element {
+  var open: List<Element> = [Element { tag: "", attributes: Map(), text: "" }]
+  for piece in svg[1..].split('<') {
+    (inside, some(text)) = piece.cut('>') else panic("a tag isn't closed")
+    if not inside.starts_with("/") {
+      (tag, rest) = inside.cut(' ')
+      var attributes = Map<Text, Text>()
+      for pair in (rest else "").split('\'').list().chunks(2) {
+        if pair is [name, value] { attributes[name.trim().trim_suffix("=")] = value }
+      }
+
+      open.push(Element { tag, attributes, text })
+    }
+
+    if inside.starts_with("/") or inside.ends_with("/") {
+      closed = open.pop() else panic("a tag isn't open")
+      open[open.size - 1].children.push(closed)
+    }
+  }
+
+  open[0].children[0]
+}
+
+fn Element.get(self, name: Str) -> Text { @attributes.get(name) else "" }
+
+// Returns the elements at any depth, this one first.
+fn Element.all(self) -> List<read Element> {
+  var found: List<read Element> = [self]
+  for child in @children { found.append(child.all()) }
+  found
+}
+
+fn Element.find(self, tag: Str) -> Element? { try @all().first_where(each => each.tag == tag) }
+
+fn Element.layer(self, id: Str) -> read Element {
+  @children.first_where(child => child.get("id") == id) else panic("there's no layer {id}")
+}
+
+fn Element.words(self) -> List<Text> {
+  @all().filter(each => each.tag == "text").map(each => each.text)
+}
+
+const separators = ascii_set_where(c => c is not ('0'..='9' | '.' | '-'))
+
+fn Element.numbers(self, name: Str) -> List<F64> {
+  @get(name).split_in(separators).filter_map(word => word.to_float())
+}
+
+// Returns when an animation begins and ends.
+fn Element.times(self) -> (F64, F64)? {
+  begin = try (try @attributes.get("begin")).strip_prefix("clock.begin+")
+  from = try (try begin.strip_suffix("ms")).to_float()
+  length = try (try @get("dur").strip_suffix("ms")).to_float()
+  if length <= 0.0 {
+    panic("a browser never ends an animation that has no length")
+  }
+
+  (from, from + length)
+}
+
+// Applies the animations that are running, and leaves out the others and all that's hidden.
+fn Element.at(self, time: F64) -> Element? {
+  var attributes = copy @attributes
+  for child in @children {
+    (from, until) = child.times() else continue
+    if not from <= time < until { continue }
+    if child.tag == "set" { attributes[child.get("attributeName")] = child.get("to") }
+    if child.tag == "animate" {
+      attributes[child.get("attributeName")] = "{child.value((time - from) / (until - from))}"
+    }
+  }
+
+  if attributes.get("display") == "none" { return none }
+  if @times() is some((from, until)) and not from <= time < until { return none }
+  Element {
+    tag: @tag,
+    attributes,
+    text: @text,
+    children: @children.filter_map(each => each.at(time)),
+  }
+}
+
+fn Element.value(self, share: F64) -> F64 {
+  values = @numbers("values")
+  var keys = @numbers("keyTimes")
+  if keys.is_empty() {
+    keys = List.filled_by(values.size, at => F64(at) / F64(values.size - 1))
+  }
+
+  at = keys.count(key => key <= share) - 1
+  values[at] + (values[at + 1] - values[at]) * (share - keys[at]) / (keys[at + 1] - keys[at])
+}
+
+// A curve between two spaces. `points` has x and y for its start, its control point and its end.
+pub data Curve { from: Size, to: Size, points: List<F64> }
+
+fn Curve.point(self, share: F64) -> (F64, F64) {
+  (a, b, c) = ((1.0 - share).powi(2), 2.0 * share * (1.0 - share), share.powi(2))
+  (
+    a * @points[0] + b * @points[2] + c * @points[4],
+    a * @points[1] + b * @points[3] + c * @points[5],
+  )
+}
+
+// Whether its ends and its middle are within a pixel of the other curve.
+pub fn Curve.runs_along(self, other: Curve) -> Bool {
+  [0.0, 0.5, 1.0].all(share => {
+    (x, y) = @point(share)
+    List
+      .filled_by(1000, step => other.point(F64(step) / 1000.0))
+      .any(point => (point.0 - x).hypot(point.1 - y) < 1.0)
+  })
+}
+
+pub data Stroke { curve: Curve, color: Text, is_dashed: Bool }
+pub data Trail { strokes: List<Stroke>, is_faint: Bool }
+
+// `resting` has a dot for an empty space, and `lifted` has spaces with their pieces.
+pub data Frame {
+  resting: List<u8>,
+  moving: List<(u8, Curve)> = [],
+  lifted: List<(Size, u8)> = [],
+  trails: List<Trail>,
+  names: List<Text>,
+  banner: List<Text>,
+  curtain: List<Text>,
+  is_board_hidden: Bool,
+  panel: List<Text>,
+}
+
+// Returns a frame for each time that an animation begins or ends, through one loop of the replay.
+pub fn watch(svg: Str) -> List<Frame> {
+  root = parse(svg)
+  clock = root.find("set") else panic("there's no clock")
+  if clock.get("id") != "clock" or clock.get("begin") != "0s;clock.end" { panic("it doesn't loop") }
+  var times = root.all().filter_map(each => each.times()).flat_map(span => [0.0, span.0, span.1])
+  times.sort()
+  times.dedup()
+  if times.pop() != clock.numbers("dur")[0] { panic("the clock doesn't end with the replay") }
+  times.map(time => frame(root.at(time) else panic("the picture is hidden")))
+}
+
+fn frame(screen: Element) -> Frame {
+  circles = screen.layer("board").all().filter(each => each.tag == "circle")
+  spaces = Spaces { centers: circles.map(each => (each.numbers("cx")[0], each.numbers("cy")[0])) }
+  panels = screen.children.filter(each => each.tag == "g" and each.get("id") == "")
+  var seen = Frame {
+    resting: List.filled(circles.size, u8('.')),
+    trails: screen.layer("trails").children.map(group => spaces.trail(group)),
+    names: screen.layer("board").words(),
+    banner: screen.layer("snapshots").words(),
+    curtain: screen.layer("cuts").words(),
+    is_board_hidden: is_board_hidden(screen),
+    panel: panels.flat_map(each => each.words()),
+  }
+
+  for sprite in screen.layer("pieces").children { seen.add_piece(spaces, sprite) }
+  seen
+}
+
+fn is_board_hidden(screen: Element) -> Bool {
+  layers = screen.children.map(each => each.get("id")).filter(id => id is "pieces" | "cuts")
+  layers == ["pieces", "cuts"] and screen.layer("cuts").children.any(curtain => {
+    curtain.get("opacity") == "1" and ["x", "y", "width", "height"].all(name => {
+      curtain.find("rect")?.get(name) == screen.layer("board").find("rect")?.get(name)
+    })
+  })
+}
+
+fn Frame.add_piece(edit self, spaces: Spaces, sprite: Element) {
+  symbol = (sprite.find("use") else panic("there's no piece")).get("href").trim_prefix("#piece-")[0]
+  motion = sprite.find("animateMotion") else {
+    space = spaces.under(sprite.children[sprite.children.size - 1].numbers("transform"))
+    if @resting[space] != '.' { panic("two pieces rest on one space") }
+    @resting[space] = symbol
+    return
+  }
+
+  points = motion.numbers("path")
+  if motion.get("path").has('v') {
+    if points[2] >= 0.0 { panic("a captured piece doesn't rise") }
+    if sprite.find("animate")?.numbers("values").last() != 0.0 { panic("it doesn't fade away") }
+    @lifted.push((spaces.under(points), symbol))
+  } else {
+    if motion.get("keyPoints") != "0;1" { panic("a piece doesn't go from end to end") }
+    @moving.push(
+      (symbol, Curve { from: spaces.under(points), to: spaces.under(points[4..]), points })
+    )
+  }
+}
+
+data Spaces { centers: List<(F64, F64)> }
+
+fn Spaces.under(self, point: [F64]) -> Size {
+  @centers.find((point[0], point[1])) else panic("a piece is off the spaces")
+}
+
+fn Spaces.nearest(self, point: [F64]) -> Size {
+  @centers.find_min_by(((x, y)) => (x - point[0]).hypot(y - point[1])) else panic("no spaces")
+}
+
+fn Spaces.trail(self, group: Element) -> Trail {
+  strokes = group.children.filter(each => each.tag == "path").map(path => {
+    points = path.numbers("d")
+    Stroke {
+      curve: Curve { from: @nearest(points), to: @nearest(points[4..]), points },
+      color: path.get("stroke"),
+      is_dashed: path.numbers("stroke-dasharray") is [_, gap] and gap > 0.0,
+    }
+  })
+
+  Trail { strokes, is_faint: group.get("opacity") != "" }
+}
