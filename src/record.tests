@@ -1,3 +1,5 @@
+import ./proofreader
+
 const base = """
   board
     o-o-o
@@ -52,11 +54,132 @@ test "each mistake is reported with its line" {
   expect second("snapshot\nA..") fails Mistake { line: some(10), .. }
 }
 
-test "damaged text is read or refused, and never panics" (place: u16, new_byte: u8?) {
+// Lists all that a record holds, in the proofreader's words.
+fn facts(record: Record) -> List<Text> {
+  (game, board) = (record.game, record.game.board)
+  var all: List<Text> = ["title {record.title}"]
+  if game.must_capture { all.push("captures required") }
+  for space, place in board.spaces {
+    all.push("space {place.name} {place.x} {place.y}")
+    for to in board.exits[space].neighbors { all.push("hop {place.name} {board.name(to)}") }
+    for jump in board.exits[space].jumps {
+      all.push("hop {place.name} {board.name(jump.over)} {board.name(jump.to)}")
+    }
+  }
+
+  for index, side in game.sides { all.push("side {index} {side.name} {side.color}") }
+  for piece in game.pieces {
+    all.push("piece {Char(piece.symbol)} {piece.name} {game.sides[piece.side].name}")
+    for rule in piece.rules {
+      manner = "rule {Char(piece.symbol)} {rule.manner.words}:"
+      for direction in rule.directions { all.push("{manner} {direction.word}") }
+      all.push("{manner} {rule.whom}")
+      if rule.chains { all.push("{manner} chain") }
+    }
+  }
+
+  for index, snapshot in record.snapshots {
+    expect snapshot.position.size == board.spaces.size
+    all.push("snapshot {index} {snapshot.label}")
+    if snapshot.next is some(side) { all.push("next {index} {game.sides[side].name}") }
+    for space, symbol in snapshot.position {
+      if symbol != empty { all.push("at {index} {board.name(space)} {Char(symbol)}") }
+    }
+  }
+
+  Set.of(all).keys().sorted()
+}
+
+// A text with a mistake is refused at a line that's wrong, and any other is read as it's written.
+fn check_reading(text: Str) {
+  expected = proofreader.read(text)
+  record = parse(text) catch mistake {
+    if not expected.faults.has(mistake.line) { panic("wrongly refused, {mistake}:\n{text}") }
+    return
+  }
+
+  if not expected.faults.is_empty() { panic("a mistake was missed:\n{text}") }
+  expect facts(record) == expected.facts.keys().sorted()
+}
+
+test "damaged text is read as it's written, or refused at a line that's wrong" (
+  place: u16,
+  new_byte: u8?,
+) {
   more = "piece B bee of Amber\n jump chain up\nspace den 9 9\nline den c2\n"
   var bytes = copy "{base}\n{more}snapshot\n next Amber\n B\n A-o-o\n .".bytes
   at = Int(place) % bytes.size
   if new_byte is some(byte) { bytes[at] = byte } else { bytes.truncate(at) }
-  record = parse(bytes.utf8_lossy()) catch _ { return }
-  expect record.snapshots.all(snapshot => snapshot.position.size == record.game.board.spaces.size)
+  check_reading(bytes.utf8_lossy())
+}
+
+const every_feature = """
+  title Ant Farm
+  board
+    o-o--o
+    |*|
+    o-o
+  # The den is on a ring.
+  space den 9 -2
+  line den c2 b1 den
+  side Amber orange
+  side Blue blue
+  piece A ant of Amber
+    step up diagonal
+    capture by jump chain
+  piece B bee of Blue
+    jump friends up-left
+    capture by step anyone straight
+  captures required
+  snapshot Start
+    next Blue
+    A-o--B
+    |*|
+    . B .
+  snapshot
+    A at a1 den
+    B at b2
+  """
+
+test "so is a record with any one character dropped, doubled, swapped, added or mistyped" {
+  text = every_feature
+  expect proofreader.read(text).faults.is_empty()
+  for at in 0..text.size - 1 {
+    (head, this, tail) = (text[..at], text[at..at + 1], text[at + 1..])
+    for slip in ["", "{this}{this}"] { check_reading("{head}{slip}{tail}") }
+    check_reading("{head}{tail[..1]}{this}{tail[1..]}")
+    for key in " \t\n#o-|/*Aa1".chars {
+      check_reading("{head}{key}{tail}")
+      check_reading("{head}{key}{this}{tail}")
+    }
+  }
+}
+
+test "so is a record with any one word dropped, added or replaced" {
+  words = Set.of(every_feature.words().map(word => "{word}") + [""])
+  lines = every_feature.lines()
+  for index, line in lines {
+    (head, tail) = (lines[..index].join("\n"), lines[index + 1..].join("\n"))
+    for at, word in line.split(' ').list() {
+      if word == "" { continue }
+      for slip in words.keys() + words.map(other => "{word} {other}") {
+        var changed = line.split(' ').map(each => "{each}")
+        changed[at] = slip
+        check_reading("{head}\n{changed.join(" ")}\n{tail}")
+      }
+    }
+  }
+}
+
+test "so is a record with any one line dropped, or moved or copied to anywhere" {
+  lines = every_feature.lines()
+  for index, line in lines {
+    without = lines[..index] + lines[index + 1..]
+    check_reading(without.join("\n"))
+    for others in [without, lines] {
+      for at in 0..=others.size {
+        check_reading((others[..at] + [line] + others[at..]).join("\n"))
+      }
+    }
+  }
 }
