@@ -25,8 +25,12 @@ pub fn Section.rest(self) -> Text { @heading.words()[1..].join(" ") }
 pub fn sections(text: Str) -> List<Section> {
   var found = List<Section>()
   for index, content in text.trim_prefix("\u{feff}").lines() {
-    if content.is_blank() or content.trim_start().starts_with("#") { continue }
     line = Line { number: index + 1, text: content.trim_end() }
+    if line.text.chars.any(is_line_break) {
+      fail line.mistake("this line has an unusual line break in it, so delete that and press Enter")
+    }
+
+    if content.is_blank() or content.trim_start().starts_with("#") { continue }
     if not content[0].is_space() {
       found.push(Section { heading: line })
     } else if found.is_empty() {
@@ -38,6 +42,10 @@ pub fn sections(text: Str) -> List<Section> {
 
   found
 }
+
+// Some editors start a new line at these. What follows one would look like a line of its own, but
+// be read as part of a comment or a label.
+fn is_line_break(char: Char) -> Bool { char is '\r' | '\u{b}' | '\u{85}' | '\u{2028}' | '\u{2029}' }
 
 pub fn only(all: [Section], keyword: Str) -> List<Section> {
   all.filter(section => section.keyword() == keyword)

@@ -49,7 +49,11 @@ fn Reader.split(edit self, text: Str) -> List<Row> {
       words: line.words().map(word => "{word}"),
     }
 
-    if row.words.is_empty() or row.words[0].starts_with("#") { continue }
+    for odd_break in ["\r", "\u{b}", "\u{85}", "\u{2028}", "\u{2029}"] {
+      @check(row.number, not row.text.contains(odd_break))
+    }
+
+    if line.is_blank() or row.words[0].starts_with("#") { continue }
     if line.starts_with(row.words[0]) {
       @check(row.number, headings.has(row.words[0]))
       rows.push(row)

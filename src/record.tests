@@ -54,6 +54,19 @@ test "each mistake is reported with its line" {
   expect second("snapshot\nA..") fails Mistake { line: some(10), .. }
 }
 
+test "a line break of another kind can't hide a line in a comment, a title or a label" {
+  above = each("# House rule:", "title Ants", "snapshot Lunch")
+  odd_break = each("\r", "\u{b}", "\u{85}", "\u{2028}", "\u{2029}")
+  expect parse("{base}\nsnapshot\n A at a2\n{above}{odd_break}captures required") fails Mistake {
+    line: some(11),
+    message: "this line has an unusual line break in it, so delete that and press Enter",
+  }
+}
+
+test "nor is one skipped as a blank line, which would drop a link from a drawing" {
+  expect parse(base.replace("|", "\u{b}")) fails Mistake { line: some(3), .. }
+}
+
 // Lists all that a record holds, in the proofreader's words.
 fn facts(record: Record) -> List<Text> {
   (game, board) = (record.game, record.game.board)
@@ -148,7 +161,7 @@ test "so is a record with any one character dropped, doubled, swapped, added or 
     (head, this, tail) = (text[..at], text[at..at + 1], text[at + 1..])
     for slip in ["", "{this}{this}"] { check_reading("{head}{slip}{tail}") }
     check_reading("{head}{tail[..1]}{this}{tail[1..]}")
-    for key in " \t\n#o-|/*Aa1".chars {
+    for key in " \t\r\n#o-|/*Aa1".chars {
       check_reading("{head}{key}{tail}")
       check_reading("{head}{key}{this}{tail}")
     }
