@@ -30,3 +30,20 @@ test "a repeated move is certain only as often as every explanation has it" {
   expect verdicts(["aba", "xay"]) == [:certain_in_some_order, :guess, :guess]
   expect verdicts(["aba", "xya"]) == [:guess, :guess, :certain]
 }
+
+// The claim would hold if every move were called a guess, and this wouldn't.
+test "every move that the explanations share is marked, as often and as firmly as they allow" {
+  words = List.filled_by(31, number => "{(number + 1).to_radix(2, 1)[1..]}")
+  shown = words[each(0..words.size)]
+  for one in words {
+    for other in words {
+      judged = verdicts([shown, one, other])
+      for turn, letter in shown.bytes {
+        expect (judged[turn] == :certain) == (one.get(turn) == letter and other.get(turn) == letter)
+        marked = List.filled_by(shown.size, at => Int(shown[at] == letter and judged[at] != :guess))
+        expect marked.sum()
+          == [shown, one, other].map(word => word.bytes.count(c => c == letter)).min()
+      }
+    }
+  }
+}

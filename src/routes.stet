@@ -18,6 +18,13 @@ pub type Routes { pub readonly edges: List<List<Edge>> }
 
 pub fn Routes.new() -> Routes { Routes { edges: [[]] } }
 
+// Whether these moves are a route from `start` to the goal.
+pub spec fn Routes.leads(self, start: Node, moves: [Move]) -> Bool {
+  if moves.size == 0 { return start == goal }
+  start < @edges.size
+    and any edge in @edges[start] { edge.move == moves[0] and @leads(edge.to, moves[1..]) }
+}
+
 // Adds a position from which each of these moves leads on toward the goal.
 pub fn Routes.add(edit self, take onward: List<Edge>) -> Node {
   require not onward.is_empty()
