@@ -1,5 +1,6 @@
 // A game's rules as data, and what a move does to a position.
 import ./board { Board, Direction, Space }
+import ./rules
 
 // The letter or digit that stands for a kind of piece, or `empty`.
 pub type Symbol = u8
@@ -42,6 +43,8 @@ pub data Rule {
 
 // Whether the rule lets a piece head this way. It says nothing of what's on the board.
 pub fn Rule.allows(self, board: Board, from: Space, to: Space) -> Bool {
+  claim result == rules.may_head(board, self, from, to)
+
   board.direction(from, to) is some(direction) and @directions.has(direction)
 }
 

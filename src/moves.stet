@@ -1,6 +1,9 @@
 // Lists the moves that a side may make.
-import ./board { Space }
+part proofs/moves
+
+import ./board { Jump, Space }
 import ./game { Capture, Game, Hop, Move, Piece, Rule, SideIndex, Symbol, empty }
+import ./rules
 
 // The work that a search may still do, which also bounds its memory. Listing a move costs one for
 // each of its hops, since a single position can have more chains of jumps than would fit in memory.
@@ -18,8 +21,15 @@ pub fn legal_moves(
   side: SideIndex,
   edit effort: Effort,
 ) -> List<Move> {
+  claim if succeeds {
+    every move: Move {
+      result.has(move) == rules.is_legal(game, position, side, move)
+    }
+  }
+
   var moves = List<Move>()
   add_moves(edit moves, game, position, side, true, edit effort)
+  prove moves.is_empty() or rules.is_move(game, position, side, true, moves[0])
   if moves.is_empty() or not game.must_capture {
     add_moves(edit moves, game, position, side, false, edit effort)
   }
@@ -36,11 +46,42 @@ fn add_moves(
   captures: Bool,
   edit effort: Effort,
 ) {
-  for piece in game.pieces {
+  claim if succeeds {
+    every move: Move {
+      moves.has(move)
+        == ((old moves).has(move) or rules.is_move(game, position, side, captures, move))
+    }
+  }
+
+  for index, piece in game.pieces {
+    invariant every move: Move {
+      moves.has(move)
+        == ((old moves).has(move) or any done in game.pieces[..index] {
+          done.side == side and any rule in done.rules {
+            rule.manner.captures == captures and rules.follows(game, position, done, rule, move)
+          }
+        })
+    }
+
     if piece.side != side { continue }
-    for rule in piece.rules {
+    spec before_piece = moves
+    for at, rule in piece.rules {
+      invariant every move: Move {
+        moves.has(move)
+          == (before_piece.has(move) or any done in piece.rules[..at] {
+            done.manner.captures == captures and rules.follows(game, position, piece, done, move)
+          })
+      }
+
       if rule.manner.captures != captures { continue }
+      spec before_rule = moves
       for from, symbol in position {
+        invariant every move: Move {
+          moves.has(move)
+            == (before_rule.has(move)
+              or (move.from < from and rules.follows(game, position, piece, rule, move)))
+        }
+
         if symbol == piece.symbol {
           Mover { game, position, piece, rule }.add(edit moves, from, edit effort)
         }
@@ -53,62 +94,154 @@ fn add_moves(
 type Mover { game: read Game, position: [Symbol], piece: read Piece, rule: read Rule }
 
 fn Mover.add(self, edit moves: List<Move>, from: Space, edit effort: Effort) {
+  proved require @position.get(from) == @piece.symbol
+  claim if succeeds {
+    every each: Move {
+      moves.has(each) == ((old moves).has(each) or (each.from == from and @follows(each)))
+    }
+  }
+
+  var move = Move { symbol: @piece.symbol, from, hops: [] }
+  if not @rule.chains {
+    _ = @extend(move, edit moves, edit effort)
+    prove every each: Move {
+      @is_next(move, each) == (each.from == from and @follows(each))
+    } by {
+      single_hop(self, move, each)
+    }
+
+    return
+  }
+
   must_go_on = @game.must_capture and @rule.manner.captures
-  var unfinished = List<Move>(), move = Move { symbol: @piece.symbol, from, hops: [] }
+  var unfinished = List<Move>()
   loop {
-    var can_go_on = false
-    @each_hop(move, hop => {
-      effort.spend(move.hops.size + 1)
-      can_go_on = true
-      longer = Move { symbol: move.symbol, from, hops: move.hops + [hop] }
-      if @rule.chains { unfinished.push(longer) } else { moves.push(longer) }
-    })
+    invariant @has_begun(from, move) and every each in unfinished { @has_begun(from, each) }
+    invariant every each in old moves { moves.has(each) }
+    invariant every each in moves {
+      (old moves).has(each) or (each.from == from and @follows(each))
+    }
+
+    invariant every each: Move {
+      if each.from == from and @follows(each) {
+        moves.has(each) or begins(move, each) or any start in unfinished { begins(start, each) }
+      }
+    }
+
+    can_go_on = @extend(move, edit unfinished, edit effort)
+    prove every each: Move {
+      if @is_next(move, each) { @has_begun(from, each) }
+    } by {
+      stays_under_way(self, move, each)
+    }
+
+    prove every each: Move {
+      if @follows(each) and begins(move, each) and each != move {
+        any start in unfinished { begins(start, each) }
+      }
+    } by {
+      prove unfinished.has(one_hop_more(self, move, each))
+    }
+
+    prove @follows(move) == (not move.hops.is_empty() and not (must_go_on and can_go_on)) by {
+      unfold rules.follows(@game, @position, @piece, @rule, move)
+    }
 
     if not move.hops.is_empty() and not (must_go_on and can_go_on) { moves.push(move) }
     move = unfinished.pop() else return
   }
 }
 
-// Visits each hop that could come next in a move.
-fn Mover.each_hop(self, move: Move, visit: fn(Hop) fails OutOfEffort) {
-  at = move.to()
-  if not @rule.manner.jumps {
-    for to in @game.board.exits[at].neighbors {
-      if not @may_head(at, to) { continue }
-      symbol = @position[to]
-      if not @rule.manner.captures {
-        if symbol == empty { visit(Hop { to }) }
-      } else if @may_target(symbol) {
-        visit(Hop { to, capture: Capture { space: to, symbol } })
+// Adds each move that's one hop longer, and returns whether there was any.
+fn Mover.extend(self, move: Move, edit longer: List<Move>, edit effort: Effort) -> Bool {
+  claim if succeeds {
+    every each: Move {
+      longer.has(each) == ((old longer).has(each) or @is_next(move, each))
+    }
+  }
+
+  claim if succeeds {
+    result == any hop: Hop { @may_hop(move, hop) }
+  }
+
+  exits = @game.board.exits[move.to()]
+  var can_go_on = false
+  for exit in 0..(if @rule.manner.jumps { exits.jumps.size } else { exits.neighbors.size }) {
+    invariant every each in old longer { longer.has(each) }
+    invariant every each in longer { (old longer).has(each) or @is_next(move, each) }
+    invariant if can_go_on {
+      any hop: Hop { @may_hop(move, hop) }
+    }
+
+    invariant every hop: Hop {
+      if @may_hop(move, hop) and @exit_of(move, hop) < exit {
+        can_go_on and any each in longer { adds(move, hop, each) }
       }
     }
 
-    return
+    hop = @hop_by(move, exit) else continue
+    effort.spend(move.hops.size + 1)
+    longer.push(Move { symbol: move.symbol, from: move.from, hops: move.hops + [hop] })
+    prove adds(move, hop, longer[longer.size - 1])
+    can_go_on = true
   }
 
-  for jump in @game.board.exits[at].jumps {
-    (over, to) = (jump.over, jump.to)
-    symbol = @symbol_during(move, over)
-    if not (@may_target(symbol) and @symbol_during(move, to) == empty and @may_head(at, to)) {
-      continue
+  prove every hop: Hop {
+    if @may_hop(move, hop) { @is_exit(move, @exit_of(move, hop), hop) }
+  }
+
+  can_go_on
+}
+
+// Returns the hop by one of the exits of the space that a move has reached, if the rule allows it.
+fn Mover.hop_by(self, move: Move, exit: Size) -> Hop? {
+  claim if result is some(hop) { @may_hop(move, hop) }
+  claim every hop: Hop {
+    if @may_hop(move, hop) and @is_exit(move, exit, hop) { result == hop }
+  }
+
+  at = move.to()
+  if not @rule.manner.jumps {
+    to = @game.board.exits[at].neighbors[exit]
+    if not @may_head(at, to) { return none }
+    symbol = @position[to]
+    if not @rule.manner.captures {
+      return if symbol == empty { Hop { to } } else { none }
     }
 
-    if @rule.manner.captures {
-      visit(Hop { to, over, capture: Capture { space: over, symbol } })
-    } else if to != move.from and move.hops.all(hop => hop.to != to) {
-      // Without a capture to use something up, a chain that came back could go round forever.
-      visit(Hop { to, over })
+    return if @may_target(symbol) {
+      Hop { to, capture: Capture { space: to, symbol } }
+    } else {
+      none
     }
   }
+
+  jump = @game.board.exits[at].jumps[exit]
+  (over, to) = (jump.over, jump.to)
+  symbol = @symbol_during(move, over)
+  if not (@may_target(symbol) and @symbol_during(move, to) == empty and @may_head(at, to)) {
+    return none
+  }
+
+  if @rule.manner.captures {
+    return Hop { to, over, capture: Capture { space: over, symbol } }
+  }
+
+  // Without a capture to use something up, a chain that came back could go round forever.
+  if to != move.from and move.hops.all(hop => hop.to != to) { Hop { to, over } } else { none }
 }
 
 fn Mover.symbol_during(self, move: Move, space: Space) -> Symbol {
+  claim rules.left_on(@position, move.from, move.hops, space) == result
+
   if space == move.from or move.captures_at(space) { empty } else { @position[space] }
 }
 
 fn Mover.may_head(self, from: Space, to: Space) -> Bool { @rule.allows(@game.board, from, to) }
 
 fn Mover.may_target(self, symbol: Symbol) -> Bool {
+  claim result == rules.may_target(@game, @piece, @rule, symbol)
+
   if symbol == empty { return false }
   match @rule.whom {
     :friends => @game.piece(symbol).side == @piece.side
