@@ -43,6 +43,15 @@ pub type Board {
   by_name: Map<Text, Space> = Map(),
   by_spot: Map<(Coordinate, Coordinate), Space> = Map(),
 }
+  // Every line runs both ways.
+  claim every from in 0..@exits.size {
+    every to in @exits[from].neighbors { to < @exits.size and @exits[to].neighbors.has(from) }
+  }
+  claim every from in 0..@exits.size {
+    every jump in @exits[from].jumps {
+      jump.to < @exits.size and @exits[jump.to].jumps.has(Jump { over: jump.over, to: from })
+    }
+  }
 
 pub fn Board.new() -> Board { Board {} }
 

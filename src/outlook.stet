@@ -1,8 +1,11 @@
 // Rules out positions from which a snapshot can't be reached in time. It may miss some, but must
 // never rule out one that could get there, or a guess might be marked certain. So it imagines that
 // nothing is ever in a piece's way, and that there's always something to jump over.
+part proofs/distances
+
 import ./board { Board, Space }
-import ./game { Game, Piece, Rule, SideIndex, Symbol }
+import ./game { Game, Hop, Move, Piece, Rule, SideIndex, Symbol }
+import ./rules
 
 // For each space, the fewest turns that a piece needs from there, or none if it can't get there.
 type Distances = List<Size?>
@@ -76,37 +79,118 @@ fn spaces_with(position: [Symbol], symbol: Symbol) -> List<Space> {
 
 // Searches backward from the goals, a turn at a time.
 fn distances_to(board: Board, piece: Piece, goals: [Space]) -> Distances {
+  claim every goal in goals { is_within(result, goal, 0) }
+  claim never_overstates(board, piece, result)
+
   var distances: Distances = List.filled(board.spaces.size, none), frontier = copy goals, turns = 0
   for space in goals { distances[space] = 0 }
 
   // For each rule, the spaces that have already been found to lead on by that rule.
   var seen = List.filled(piece.rules.size, List.filled(board.spaces.size, false))
   while not frontier.is_empty() {
+    invariant turns >= 0 and every goal in goals { is_within(distances, goal, 0) }
+    invariant is_frontier(distances, frontier, turns)
+    invariant is_measured(board, piece, distances, turns)
+    invariant are_closed(board, piece, seen, distances)
+
     turns += 1
     var earlier = List<Space>()
+    spec known = distances
     for index, rule in piece.rules {
-      var pending = copy frontier
-      while pending.pop() is some(to) {
-        for from in sources(board, rule, to) {
-          if seen[index][from] { continue }
-          seen[index][from] = true
-          if rule.chains { pending.push(from) }
-          if distances[from] is none {
-            distances[from] = turns
-            earlier.push(from)
-          }
-        }
+      invariant keeps(known, distances) and is_frontier(distances, earlier, turns)
+      invariant every space in 0..distances.size {
+        distances[space] == known[space] or distances[space] == turns
       }
+
+      invariant are_closed(board, piece, seen, distances)
+      invariant every done in 0..index {
+        every to in frontier { has_sources(board, piece.rules[done], seen[done], to) }
+      }
+
+      found = spread(board, rule, frontier, edit seen[index])
+      mark(edit distances, found, turns, edit earlier)
     }
 
+    proof one_turn_farther(board, piece, known, frontier, seen, distances, earlier, turns)
     frontier = earlier
   }
 
   distances
 }
 
-// Returns the spaces from which one hop could end here. Every line runs both ways.
+// Gives a distance to those of the spaces that have none yet, and adds them to the frontier.
+fn mark(edit distances: Distances, spaces: [Space], turns: Size, edit frontier: List<Space>) {
+  proved require is_frontier(distances, frontier, turns)
+  claim is_frontier(distances, frontier, turns) and keeps(old distances, distances)
+  claim every space in 0..distances.size {
+    distances[space] == (old distances)[space] or distances[space] == turns
+  }
+
+  claim every space in spaces { is_within(distances, space, turns) }
+
+  for space in spaces {
+    invariant is_frontier(distances, frontier, turns) and keeps(old distances, distances)
+
+    if distances[space] is none {
+      distances[space] = turns
+      frontier.push(space)
+    }
+  }
+}
+
+// Returns the spaces not yet seen from which one turn by this rule could reach the frontier.
+fn spread(board: Board, rule: Rule, frontier: [Space], edit seen: List<Bool>) -> List<Space> {
+  proved require is_closed(board, rule, seen)
+  claim is_closed(board, rule, seen) and every to in frontier { has_sources(board, rule, seen, to) }
+  claim seen.size == (old seen).size
+  claim every space in 0..seen.size { (old seen)[space] or result.has(space) or not seen[space] }
+
+  var found = List<Space>(), pending = copy frontier
+  while pending.pop() is some(to) {
+    invariant seen.size == (old seen).size
+    invariant every space in 0..seen.size {
+      (old seen)[space] or found.has(space) or not seen[space]
+    }
+
+    invariant every space: Space {
+      if frontier.has(space) or (rule.chains and seen.get(space) == true) {
+        pending.has(space) or has_sources(board, rule, seen, space)
+      }
+    }
+
+    spec (was_seen, was_pending) = (seen, pending)
+    origins = sources(board, rule, to)
+    for at, from in origins {
+      invariant seen.size == was_seen.size and every space in was_pending { pending.has(space) }
+      invariant every space in 0..seen.size {
+        (old seen)[space] or found.has(space) or not seen[space]
+      }
+
+      invariant every space in 0..seen.size { seen[space] or not was_seen[space] }
+      invariant every space in 0..seen.size {
+        if rule.chains and seen[space] { was_seen[space] or pending.has(space) }
+      }
+
+      invariant every space in origins[..at] { seen.get(space) == true }
+
+      if seen[from] { continue }
+      seen[from] = true
+      found.push(from)
+      if rule.chains { pending.push(from) }
+    }
+  }
+
+  found
+}
+
+// Returns the spaces from which one hop could end here.
 fn sources(board: Board, rule: Rule, to: Space) -> List<Space> {
+  claim every from: Space {
+    every hop: Hop {
+      if hop.to == to and rules.is_linked(board, rule, from, hop) { result.has(from) }
+    }
+  }
+
   exits = board.exits[to]
   spaces = if rule.manner.jumps { exits.jumps.map(jump => jump.to) } else { exits.neighbors }
   spaces.filter(from => rule.allows(board, from, to))
