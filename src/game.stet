@@ -57,6 +57,12 @@ pub fn Game.piece(self, symbol: Symbol) -> read Piece {
   @pieces.first_where(piece => piece.symbol == symbol) else panic("every symbol is declared")
 }
 
+pub fn Game.has_distinct_symbols(self) -> Bool {
+  every index, piece in @pieces {
+    piece.symbol != empty and every other in 0..index { @pieces[other].symbol != piece.symbol }
+  }
+}
+
 pub fn Game.side_after(self, side: SideIndex, turns: Size = 1) -> SideIndex {
   (side + turns) % @sides.size
 }

@@ -1,10 +1,10 @@
 // Rules out positions from which a snapshot can't be reached in time. It may miss some, but must
 // never rule out one that could get there, or a guess might be marked certain. So it imagines that
 // nothing is ever in a piece's way, and that there's always something to jump over.
-part proofs/distances
+part proofs/distances, proofs/outlook
 
 import ./board { Board, Space }
-import ./game { Game, Hop, Move, Piece, Rule, SideIndex, Symbol }
+import ./game { Game, Hop, Move, Piece, Position, Rule, SideIndex, Symbol }
 import ./rules
 
 // For each space, the fewest turns that a piece needs from there, or none if it can't get there.
@@ -18,27 +18,75 @@ data Muster { symbol: Symbol, side: SideIndex, destinations: List<Destination>, 
 pub type Outlook { side_count: Size, musters: List<Muster> }
 
 pub fn Outlook.new(game: Game, target: [Symbol]) -> Outlook {
-  musters = game.pieces.map(piece => {
-    spaces = spaces_with(target, piece.symbol)
-    Muster {
-      symbol: piece.symbol,
-      side: piece.side,
-      destinations: spaces.map(space => {
-        Destination { space, distances: distances_to(game.board, piece, [space]) }
-      }),
-      nearest: distances_to(game.board, piece, spaces),
-    }
-  })
+  require game.has_distinct_symbols()
+  claim result.is_for(game, target)
 
+  musters = game.pieces.map(piece => Muster(game.board, piece, target))
   Outlook { side_count: game.sides.size, musters }
+}
+
+fn Muster.new(board: Board, piece: Piece, target: [Symbol]) -> Muster {
+  claim result.is_for(board, piece, target)
+
+  spaces = spaces_with(target, piece.symbol)
+  Muster {
+    symbol: piece.symbol,
+    side: piece.side,
+    destinations: spaces.map(space => {
+      Destination { space, distances: distances_to(board, piece, [space]) }
+    }),
+    nearest: distances_to(board, piece, spaces),
+  }
 }
 
 // It's `first`'s turn, and `turns` are left for all the sides together.
 pub fn Outlook.is_hopeless(self, position: [Symbol], first: SideIndex, turns: Size) -> Bool {
+  // A position is never ruled out if that many legal moves lead from it to the snapshot.
+  claim if result {
+    every game: Game {
+      every target: Position {
+        every moves: List<Move> {
+          if @is_for(game, target) and first < game.sides.size and moves.size == turns {
+            not rules.explains(game, position, first, moves, target)
+          }
+        }
+      }
+    }
+  }
+
+  prove every game: Game {
+    every target: Position {
+      every moves: List<Move> {
+        if @is_for(game, target)
+            and first < game.sides.size
+            and rules.explains(game, position, first, moves, target) {
+          @allows(position, first, moves)
+        }
+      }
+    }
+  } by {
+    allows_explanation(self, game, position, first, moves, target)
+  }
+
   for order in 0..@side_count {
     side = (first + order) % @side_count
     var spare = (turns + @side_count - 1 - order) / @side_count
-    for muster in @musters {
+    spec share = spare
+    for at, muster in @musters {
+      invariant every moves: List<Move> {
+        if @allows(position, first, moves) {
+          share - spare <= turns_taken(@musters[..at], side, moves)
+        }
+      }
+
+      prove every moves: List<Move> {
+        if @allows(position, first, moves) and moves.size == turns {
+          turns_taken(@musters[..at], side, moves) + muster.turns_taken(side, moves) <= share
+        }
+      } by {
+        within_share(self, first, moves, order, at)
+      }
+
       if muster.side != side { continue }
       spare -= muster.turns_needed(position) else return true
       if spare < 0 { return true }
@@ -50,17 +98,49 @@ pub fn Outlook.is_hopeless(self, position: [Symbol], first: SideIndex, turns: Si
 
 // A turn moves one piece, so the turns that different pieces need add up.
 fn Muster.turns_needed(self, position: [Symbol]) -> Int? {
+  claim every moves: List<Move> {
+    if @is_gathered(position, moves) { result is some(needed) and needed <= @turns_traveled(moves) }
+  }
+
   pieces = spaces_with(position, @symbol)
 
   // Some pieces escape capture and reach a destination. At best, they're the closest ones.
   var journeys = pieces.filter_map(space => @nearest[space])
+  prove every moves: List<Move> {
+    if @is_gathered(position, moves) { journeys.size >= @destinations.size }
+  } by {
+    enough_arrive(self, position, moves, pieces)
+  }
+
   if journeys.size < @destinations.size { return none }
   if journeys.size > @destinations.size { journeys.sort() }
   to_arrive = journeys[..@destinations.size].sum()
+  prove every moves: List<Move> {
+    if @is_gathered(position, moves) { to_arrive <= @turns_traveled(moves) }
+  } by {
+    closest_arrive_soonest(self, position, moves, pieces, journeys)
+  }
 
   // Each destination is filled by some piece. At best, that's the closest one.
   var to_fill = 0
-  for destination in @destinations {
+  for at, destination in @destinations {
+    invariant every moves: List<Move> {
+      if @is_gathered(position, moves) {
+        to_fill <= @destinations[..at].sum(each => journey(moves, each.space))
+      }
+    }
+
+    prove every moves: List<Move> {
+      if @is_gathered(position, moves) {
+        pieces.has(origin(moves, destination.space))
+          and is_within(
+            destination.distances,
+            origin(moves, destination.space),
+            journey(moves, destination.space),
+          )
+      }
+    }
+
     if position[destination.space] == @symbol { continue }
     to_fill += try pieces.filter_map(space => destination.distances[space]).min()
   }
@@ -69,8 +149,15 @@ fn Muster.turns_needed(self, position: [Symbol]) -> Int? {
 }
 
 fn spaces_with(position: [Symbol], symbol: Symbol) -> List<Space> {
+  claim is_rising(result)
+    and every space: Space { result.has(space) == (position.get(space) == symbol) }
+
   var spaces = List<Space>()
   for space, each in position {
+    invariant is_rising(spaces)
+      and every done in spaces { done < space and position.get(done) == symbol }
+    invariant every done in 0..space { position[done] != symbol or spaces.has(done) }
+
     if each == symbol { spaces.push(space) }
   }
 

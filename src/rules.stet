@@ -2,6 +2,35 @@
 import ./board { Board, Direction, Jump, Place, Space }
 import ./game { Game, Hop, Move, Piece, Rule, SideIndex, Symbol, empty }
 
+// Whether these moves are legal one after another, and lead from the position to the target.
+pub spec fn explains(
+  game: Game,
+  position: [Symbol],
+  side: SideIndex,
+  moves: [Move],
+  target: [Symbol],
+) -> Bool {
+  decreases moves.size
+
+  if moves.size == 0 { return position == target }
+  is_legal(game, position, side, moves[0])
+    and explains(game, after(position, moves[0]), next_side(game, side), moves[1..], target)
+}
+
+pub spec fn next_side(game: Game, side: SideIndex) -> SideIndex {
+  if side + 1 < game.sides.size { side + 1 } else { 0 }
+}
+
+pub spec fn after(position: [Symbol], move: Move) -> List<Symbol> {
+  range_list(0, position.size).map(space => {
+    if space == end_of(move.from, move.hops) {
+      move.symbol
+    } else {
+      left_on(position, move.from, move.hops, space) else empty
+    }
+  })
+}
+
 pub spec fn is_legal(game: Game, position: [Symbol], side: SideIndex, move: Move) -> Bool {
   is_forced = game.must_capture and any other: Move { is_move(game, position, side, true, other) }
   is_move(game, position, side, true, move)
