@@ -97,12 +97,19 @@ pub fn play(position: [Symbol], move: Move) -> Position {
       }
   }
 
+  claim result == rules.after(position, move)
+
   var next = copy position
   next[move.from] = empty
-  for hop in move.hops {
+  for at, hop in move.hops {
+    invariant next.size == position.size and every space in 0..position.size {
+      rules.left_on(position, move.from, move.hops[..at], space) == next[space]
+    }
+
     if hop.capture is some(capture) { next[capture.space] = empty }
   }
 
   next[move.to()] = move.symbol
+  prove every space in 0..position.size { next[space] == rules.after(position, move)[space] }
   next
 }

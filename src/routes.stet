@@ -12,6 +12,7 @@ pub data Edge { move: Move, to: Node }
 // Every edge leads to an earlier node, so one pass in order visits a node after all that follow it.
 pub type Routes { pub readonly edges: List<List<Edge>> }
   claim @edges.size > 0
+  claim every node in 1..@edges.size { @edges[node].size > 0 }
   claim every node in 0..@edges.size {
     every edge in @edges[node] { edge.to < node }
   }
@@ -25,10 +26,27 @@ pub spec fn Routes.leads(self, start: Node, moves: [Move]) -> Bool {
     and any edge in @edges[start] { edge.move == moves[0] and @leads(edge.to, moves[1..]) }
 }
 
+// Adding nodes changes no route from the nodes that were there.
+pub proof fn keeps_routes(earlier: Routes, later: Routes, start: Node, moves: [Move]) {
+  require earlier.edges.is_prefix_of(later.edges), start < earlier.edges.size
+  decreases moves.size
+  claim earlier.leads(start, moves) == later.leads(start, moves)
+
+  if moves.size > 0 {
+    prove every edge in earlier.edges[start] {
+      earlier.leads(edge.to, moves[1..]) == later.leads(edge.to, moves[1..])
+    } by {
+      keeps_routes(earlier, later, edge.to, moves[1..])
+    }
+  }
+}
+
 // Adds a position from which each of these moves leads on toward the goal.
 pub fn Routes.add(edit self, take onward: List<Edge>) -> Node {
   require not onward.is_empty()
   require every edge in onward { edge.to < @edges.size }
+
+  claim result == (old @edges).size and @edges == old @edges + [old onward]
 
   @edges.push(onward)
   @edges.size - 1
@@ -36,8 +54,22 @@ pub fn Routes.add(edit self, take onward: List<Edge>) -> Node {
 
 // Returns one explanation. Where there's a choice, it takes the move with the fewest jumps.
 pub fn Routes.pick(self, start: Node) -> List<Move> {
+  claim @leads(start, result)
+
   var moves = List<Move>(), node = start
   while @edges[node].min_by(each => each.move.hops.size) is some(edge) {
+    invariant every whole: List<Move> {
+      if moves.is_prefix_of(whole) and @leads(node, whole[moves.size..]) { @leads(start, whole) }
+    }
+
+    prove every whole: List<Move> {
+      if (moves + [edge.move]).is_prefix_of(whole) and @leads(edge.to, whole[moves.size + 1..]) {
+        @leads(node, whole[moves.size..])
+      }
+    } by {
+      prove whole[moves.size..][1..] == whole[moves.size + 1..]
+    }
+
     moves.push(edge.move)
     node = edge.to
   }

@@ -1,9 +1,12 @@
 // Searches one gap for the shortest ways from a snapshot to the next.
-import ./game { Game, Position, SideIndex, Symbol, play }
+part proofs/search
+
+import ./game { Game, Move, Position, SideIndex, Symbol, play }
 import ./moves { Effort, legal_moves }
 import ./outlook { Outlook }
 import ./record { Snapshot }
 import ./routes { Edge, Node, Routes, goal }
+import ./rules
 
 // The search recurses once for each turn, and this keeps it well within the stack.
 pub type TurnLimit = Int where 0 <= it <= 1000
@@ -22,7 +25,62 @@ pub data Link { first: SideIndex, next: SideIndex, turns: Size, start: Node? }
 // turns that was being tried if the effort ran out.
 pub data Findings { routes: Routes, links: List<Link>, stopped_at: Size? }
 
+// Whether the moves explain the gap, and fit what was written down about whose turn it was.
+pub spec fn crosses(
+  game: Game,
+  before: Snapshot,
+  after: Snapshot,
+  first: SideIndex,
+  moves: [Move],
+  next: SideIndex,
+) -> Bool {
+  fits(game, before, after, first, next)
+    and (first + moves.size) % game.sides.size == next
+    and rules.explains(game, before.position, first, moves, after.position)
+}
+
+spec fn fits(
+  game: Game,
+  before: Snapshot,
+  after: Snapshot,
+  first: SideIndex,
+  next: SideIndex,
+) -> Bool {
+  first < game.sides.size
+    and next < game.sides.size
+    and (before.next else first) == first
+    and (after.next else next) == next
+}
+
+// Whether every way across the gap has a link that's no longer than it, and the routes of a link
+// that was found are just the ways of that length.
+pub spec fn Findings.are_complete(self, game: Game, before: Snapshot, after: Snapshot) -> Bool {
+  has_every_link = every first: SideIndex {
+    every next: SideIndex {
+      every moves: List<Move> {
+        if crosses(game, before, after, first, moves, next) {
+          any link in @links {
+            link.first == first and link.next == next and link.turns <= moves.size
+          }
+        }
+      }
+    }
+  }
+
+  has_every_link and every link in @links {
+    if link.start is some(start) {
+      start < @routes.edges.size and every moves: List<Move> {
+        @routes.leads(start, moves)
+          == (moves.size == link.turns
+            and crosses(game, before, after, link.first, moves, link.next))
+      }
+    }
+  }
+}
+
 pub fn search(game: Game, before: Snapshot, after: Snapshot, limits: Limits) -> Findings {
+  claim result.are_complete(game, before, after)
+
   var links = untried_links(game, before, after), stopped_at: Size? = none
   outlook = Outlook(game, after.position)
   var explorer = Explorer {
@@ -32,20 +90,60 @@ pub fn search(game: Game, before: Snapshot, after: Snapshot, limits: Limits) -> 
     effort: Effort { left: limits.effort },
   }
 
+  spec untried = links
+  prove every link in links {
+    is_right(game, after.position, explorer.routes, before.position, link)
+  } by {
+    prove every moves: List<Move> {
+      if (link.first + moves.size) % game.sides.size == link.next { moves.size >= link.turns }
+    } by {
+      rounds_apart(link.first + moves.size, link.first + link.turns, game.sides.size)
+    }
+  }
+
   for turns in 0..=limits.turns {
+    invariant explorer.is_sound()
+      and identical(explorer.game, game)
+      and explorer.target == after.position
+    invariant has_same_sides(untried, links)
+    invariant are_right(game, after.position, explorer.routes, before.position, links)
+
     explorer.try_links(edit links, before.position, turns) catch _ {
       stopped_at = turns
       break
     }
   }
 
+  proof right_links_are_complete(game, before, after, untried, Findings {
+    routes: explorer.routes,
+    links,
+    stopped_at,
+  })
+
   Findings { routes: take explorer.routes, links, stopped_at }
 }
 
 fn untried_links(game: Game, before: Snapshot, after: Snapshot) -> List<Link> {
+  claim has_every_pair(game, before, after, result, game.sides.size)
+  claim every link in result { is_untried(game, before, after, link) }
+
   var links = List<Link>()
   for first in 0..game.sides.size {
+    invariant has_every_pair(game, before, after, links, first)
+    invariant every link in links { is_untried(game, before, after, link) }
+
     for turns in 0..game.sides.size {
+      invariant has_every_pair(game, before, after, links, first)
+      invariant every link in links { is_untried(game, before, after, link) }
+      invariant every side: SideIndex {
+        if fits(game, before, after, first, side)
+            and (first <= side < first + turns or side + game.sides.size < first + turns) {
+          has_pair(links, first, side)
+        }
+      }
+
+      prove (first + turns) % game.sides.size
+        == first + turns - (if first + turns < game.sides.size { 0 } else { game.sides.size })
       next = game.side_after(first, turns)
       if before.may_be_turn_of(first) and after.may_be_turn_of(next) {
         links.push(Link { first, next, turns, start: none })
@@ -70,17 +168,33 @@ type Explorer {
 }
 
 fn Explorer.try_links(edit self, edit links: List<Link>, position: [Symbol], turns: Size) {
-  for edit link in links {
+  proved require @is_sound() and are_right(@game, @target, @routes, position, links)
+  claim @is_sound() and @carries_on(old self)
+  claim are_right(@game, @target, @routes, position, links) and has_same_sides(old links, links)
+
+  for at in 0..links.size {
+    invariant @is_sound() and @carries_on(old self)
+    invariant are_right(@game, @target, @routes, position, links)
+      and has_same_sides(old links, links)
+
+    var link = links[at]
     if link.start is not none or link.turns != turns { continue }
+    proof stay_right(@game, @target, @routes, position, links)
     link.start = @explore(State { position, side: link.first, turns_left: turns })
 
     // It takes a whole round more to end on the same side's turn.
     if link.start is none { link.turns += @game.sides.size }
+    proof tried_link_is_right(@game, @target, @routes, position, links[at], link)
+    links[at] = link
   }
 }
 
 // Returns the node for all the ways to reach the target in exactly the turns that are left.
 fn Explorer.explore(edit self, take state: State) -> Node? {
+  proved require @is_sound() and state.side < @game.sides.size
+  claim @is_sound() and @carries_on(old self)
+  claim if succeeds { is_explored(@game, @target, @routes, old state, result) }
+
   if state.turns_left == 0 {
     return if state.position == @target { goal } else { none }
   }
@@ -92,13 +206,42 @@ fn Explorer.explore(edit self, take state: State) -> Node? {
   moves = legal_moves(@game, state.position, state.side, edit @effort)
   side = @game.side_after(state.side)
   var onward = List<Edge>()
-  for move in take moves {
+  spec legal = moves
+  for at, move in take moves {
+    invariant @is_sound() and @carries_on(old self)
+    invariant are_onward(@game, @target, @routes, state, legal[..at], onward)
+
     later = State { position: play(state.position, move), side, turns_left: state.turns_left - 1 }
-    if @explore(later) is some(to) { onward.push(Edge { move, to }) }
+    spec (earlier, had, tried) = (@routes, onward, later)
+    reached = @explore(later)
+    if reached is some(to) { onward.push(Edge { move, to }) }
+    proof one_move_more(
+      @game,
+      @target,
+      earlier,
+      @routes,
+      state,
+      legal[..at + 1],
+      had,
+      tried,
+      reached,
+      onward,
+    )
   }
+
+  spec (explored, edges) = (@routes, onward)
 
   // allow(slow-guard): each edge is checked once, which costs far less than finding it did.
   node: Node? = if onward.is_empty() { none } else { @routes.add(onward) }
+  proof {
+    all_moves_tried(@game, @target, explored, @routes, state, legal, edges, node)
+    prove every known, start in @explored {
+      is_explored(@game, @target, @routes, known, start)
+    } by {
+      stays_explored(@game, @target, explored, @routes, known, start)
+    }
+  }
+
   @explored[state] = node
   node
 }
