@@ -1,9 +1,12 @@
 // Explains a whole record, gap by gap.
+part proofs/replay
+
 import ./certainty { Certainty }
 import ./game { Game, Move, SideIndex, Symbol, play }
 import ./record { Record, Snapshot }
 import ./referee
-import ./search { Findings, Limits }
+import ./search { Findings, Limits, Link }
+import ./stories { Passage }
 import ./turn_order { Choice }
 
 pub data Turn { move: Move, certainty: Certainty }
@@ -25,6 +28,7 @@ pub type Replay { pub readonly record: Record, pub readonly gaps: List<Gap> }
 
 pub fn infer(take record: Record, limits: Limits) -> Replay {
   claim is_faithful(result.record, result.gaps)
+  claim identical(result.record, old record) and stories.is_truthful(result.record, result.gaps)
 
   gaps = explain_gaps(record, limits)
   if not is_faithful(record, gaps) { panic("the search proposed a replay that breaks the rules") }
@@ -60,22 +64,29 @@ fn is_faithful(record: Record, gaps: [Gap]) -> Bool {
 }
 
 fn explain_gaps(record: Record, limits: Limits) -> List<Gap> {
+  claim stories.is_truthful(record, result)
+
   snapshots = record.snapshots
   findings = List.filled_by(snapshots.size - 1, gap => {
     search.search(record.game, snapshots[gap], snapshots[gap + 1], limits)
   })
 
   choices = turn_order.settle(findings.map(found => found.links), record.game.sides.size)
-  List.filled_by(choices.size, gap => {
+  gaps = List.filled_by(choices.size, gap => {
     if choices[gap] is some(choice) { return Gap.explained(explain(findings[gap], choice)) }
     appeared = appearing_piece(record.game, snapshots[gap], snapshots[gap + 1])
     Gap.cut(
       if appeared is some(symbol) { :piece_appears(symbol) } else { why_cut(findings[gap], limits) }
     )
   })
+
+  proof all_stretches_hold(record, findings, choices, gaps)
+  gaps
 }
 
 fn explain(found: Findings, choice: Choice) -> Explanation {
+  claim is_explained(found, choice, :explained(result))
+
   moves = found.routes.pick(choice.shown.start else panic("a link that's shown was found"))
   has_unseen_rivals = choice.contenders.any(link => link.start is none)
   verdicts = if has_unseen_rivals {
@@ -84,7 +95,7 @@ fn explain(found: Findings, choice: Choice) -> Explanation {
     certainty.judge(found.routes, choice.contenders.filter_map(link => link.start), moves)
   }
 
-  Explanation {
+  explanation = Explanation {
     first: choice.shown.first,
     turns: List.filled_by(moves.size, turn => Turn {
       move: moves[turn],
@@ -93,6 +104,10 @@ fn explain(found: Findings, choice: Choice) -> Explanation {
     count: found.routes.count(choice.shortest.filter_map(link => link.start)),
     has_unseen_rivals,
   }
+
+  prove stories.moves_of(:explained(explanation)) == moves
+  prove stories.verdicts_of(:explained(explanation)) == verdicts
+  explanation
 }
 
 // No move adds a piece, so this is most likely a slip of the pen.

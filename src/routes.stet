@@ -26,6 +26,14 @@ pub spec fn Routes.leads(self, start: Node, moves: [Move]) -> Bool {
     and any edge in @edges[start] { edge.move == moves[0] and @leads(edge.to, moves[1..]) }
 }
 
+pub spec fn Routes.some_route(self, start: Node) -> List<Move> {
+  require start < @edges.size
+  decreases start
+  claim @leads(start, result) and result.size <= start
+
+  if start == goal { [] } else { [@edges[start][0].move] + @some_route(@edges[start][0].to) }
+}
+
 // Adding nodes changes no route from the nodes that were there.
 pub proof fn keeps_routes(earlier: Routes, later: Routes, start: Node, moves: [Move]) {
   require earlier.edges.is_prefix_of(later.edges), start < earlier.edges.size

@@ -29,6 +29,7 @@ pub spec fn shown_length(stretch: [Choice]) -> Int { stretch.sum(choice => choic
 pub spec fn is_settled(gaps: [List<Link>], stretch: [Choice]) -> Bool {
   stretch.size == gaps.size
     and (every at, choice in stretch { gaps[at].has(choice.shown) })
+    and (every at in 1..stretch.size { stretch[at - 1].shown.next == stretch[at].shown.first })
     and every chain: List<Link> {
       if is_chain(gaps, chain) and length(chain) <= shown_length(stretch) {
         contends(chain, stretch)
@@ -116,6 +117,8 @@ fn settle_stretch(gaps: [List<Link>], found: [List<Link>], side_count: Size) -> 
   for gap in 0..gaps.size {
     invariant choices.size == gap and (turn_of is none) == (gap == 0)
     invariant every at, choice in choices { gaps[at].has(choice.shown) }
+    invariant every at in 1..gap { choices[at - 1].shown.next == choices[at].shown.first }
+    invariant gap == 0 or turn_of == choices[gap - 1].shown.next
     invariant every at, choice in choices {
       every link in gaps[at] {
         if is_within(hoped, at, link, fewest) { choice.contenders.has(link) }

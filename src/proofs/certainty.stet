@@ -155,3 +155,10 @@ proof fn count_with_one_more(size: Int, extra: Int, few: fn(Int) -> Bool, many: 
 
   if size > 0 { count_with_one_more(size - 1, extra, few, many) }
 }
+
+pub proof fn guesses_hold(rival: [Move], shown: [Move], verdicts: [Certainty]) {
+  require verdicts.size == shown.size, every verdict in verdicts { verdict == :guess }
+  claim bears_out(rival, shown, verdicts)
+
+  prove every move in shown { times_marked(shown, verdicts, move) == 0 }
+}
