@@ -153,3 +153,27 @@ test "with one gap, every move that the shortest stories share is marked certain
       == ways.all(way => way.has(turn.move))
   }
 }
+
+test "a cut's label gives the true reason" (seed: u32) {
+  var rng = random.new(seed)
+  world = model.random_world(edit rng)
+  limits = Limits { turns: rng.between(1, 3), effort: if rng.chance(0.3) { 10 } else { 100_000 } }
+  replay = infer(world.playtest(edit rng), limits)
+  for index, gap in replay.gaps {
+    :cut(cut) = gap else continue
+    pair = replay.record.snapshots[index..index + 2]
+    added = pair[1].position.filter(symbol => {
+      counts = pair.map(snapshot => snapshot.position.count(each => each == symbol))
+      symbol != '.' and counts[1] > counts[0]
+    })
+
+    is_explained_alone = not shortest_stories(world, pair, limits.turns).is_empty()
+    expect (cut is :piece_appears(_)) == not added.is_empty()
+    expect match cut {
+      :piece_appears(symbol) => added.has(symbol)
+      :too_far(turns) => turns == limits.turns and not is_explained_alone
+      :gave_up(turns) => turns <= limits.turns and limits.effort == 10
+      :out_of_turn => is_explained_alone and replay.gaps.get(index - 1) is some(:explained(_))
+    }
+  }
+}

@@ -1,3 +1,5 @@
+import random
+
 fn link(first: SideIndex, turns: Size) -> Link {
   Link { first, next: (first + turns) % 2, turns, start: 0 }
 }
@@ -32,4 +34,49 @@ test "a link beyond the search's limits contends only if it could tie" {
   [some(far), _] =
     settle([[link(0, 6), unfound(0, 9)], [link(0, 4), link(1, 3)]], 2) else panic("cut")
   expect far.contenders == [link(0, 6)]
+}
+
+// Every way to take one link of each gap, so that each hands the turn to the next.
+fn chains(gaps: [List<Link>]) -> List<List<Link>> {
+  var found: List<List<Link>> = [[]]
+  for links in gaps {
+    found = found.flat_map(chain => {
+      links
+        .filter(each => (chain.last()?.next else each.first) == each.first)
+        .map(each => chain + [each])
+    })
+  }
+
+  found
+}
+
+// The claims would hold if every link contended, and every move became a guess.
+test "a link contends only if it's in a chain as short as the shortest that was found" (seed: u32) {
+  var rng = random.new(seed)
+  sides = rng.between(1, 3)
+  gaps = List.filled_by(rng.between(1, 4), _ => {
+    links = List.filled_by(sides * sides, pair => {
+      (first, turns) = (pair / sides, pair % sides + sides * rng.below(3))
+      Link {
+        first,
+        next: (first + turns) % sides,
+        turns,
+        start: if rng.chance(0.7) { 0 } else { none },
+      }
+    })
+
+    links.filter(_ => rng.chance(0.8))
+  })
+
+  all = chains(gaps).map(chain => (chain.sum(each => each.turns), chain))
+  known = all.filter(((_, chain)) => chain.all(each => each.start is not none))
+  choices = settle(gaps, sides).filter_map(choice => choice)
+  expect (choices.size == gaps.size) == not known.is_empty()
+  fewest = known.map(((turns, _)) => turns).min() else return
+  for gap, choice in choices {
+    for (links, among) in [(choice.shortest, known), (choice.contenders, all)] {
+      expect Set.of(links)
+        == Set.of(among.filter(((turns, _)) => turns <= fewest).map(((_, chain)) => chain[gap]))
+    }
+  }
 }
