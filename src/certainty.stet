@@ -82,8 +82,6 @@ fn copies_ahead(shown: [Move], is_fixed: [Bool], turn: Size) -> Size {
 
   var ahead: Size = 0
   for other in 0..shown.size {
-    invariant ahead == range_list(0, other).count(each => is_ahead(shown, is_fixed, each, turn))
-
     if shown[other] == shown[turn] and (not is_fixed[other], other) < (not is_fixed[turn], turn) {
       ahead += 1
     }

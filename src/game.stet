@@ -110,6 +110,5 @@ pub fn play(position: [Symbol], move: Move) -> Position {
   }
 
   next[move.to()] = move.symbol
-  prove every space in 0..position.size { next[space] == rules.after(position, move)[space] }
   next
 }

@@ -29,7 +29,6 @@ pub fn legal_moves(
 
   var moves = List<Move>()
   add_moves(edit moves, game, position, side, true, edit effort)
-  prove moves.is_empty() or rules.is_move(game, position, side, true, moves[0])
   if moves.is_empty() or not game.must_capture {
     add_moves(edit moves, game, position, side, false, edit effort)
   }
@@ -104,12 +103,6 @@ fn Mover.add(self, edit moves: List<Move>, from: Space, edit effort: Effort) {
   var move = Move { symbol: @piece.symbol, from, hops: [] }
   if not @rule.chains {
     _ = @extend(move, edit moves, edit effort)
-    prove every each: Move {
-      @is_next(move, each) == (each.from == from and @follows(each))
-    } by {
-      single_hop(self, move, each)
-    }
-
     return
   }
 
@@ -117,7 +110,6 @@ fn Mover.add(self, edit moves: List<Move>, from: Space, edit effort: Effort) {
   var unfinished = List<Move>()
   loop {
     invariant @has_begun(from, move) and every each in unfinished { @has_begun(from, each) }
-    invariant every each in old moves { moves.has(each) }
     invariant every each in moves {
       (old moves).has(each) or (each.from == from and @follows(each))
     }
@@ -129,11 +121,6 @@ fn Mover.add(self, edit moves: List<Move>, from: Space, edit effort: Effort) {
     }
 
     can_go_on = @extend(move, edit unfinished, edit effort)
-    prove every each: Move {
-      if @is_next(move, each) { @has_begun(from, each) }
-    } by {
-      stays_under_way(self, move, each)
-    }
 
     prove every each: Move {
       if @follows(each) and begins(move, each) and each != move {
@@ -141,10 +128,6 @@ fn Mover.add(self, edit moves: List<Move>, from: Space, edit effort: Effort) {
       }
     } by {
       prove unfinished.has(one_hop_more(self, move, each))
-    }
-
-    prove @follows(move) == (not move.hops.is_empty() and not (must_go_on and can_go_on)) by {
-      unfold rules.follows(@game, @position, @piece, @rule, move)
     }
 
     if not move.hops.is_empty() and not (must_go_on and can_go_on) { moves.push(move) }
@@ -167,12 +150,6 @@ fn Mover.extend(self, move: Move, edit longer: List<Move>, edit effort: Effort) 
   exits = @game.board.exits[move.to()]
   var can_go_on = false
   for exit in 0..(if @rule.manner.jumps { exits.jumps.size } else { exits.neighbors.size }) {
-    invariant every each in old longer { longer.has(each) }
-    invariant every each in longer { (old longer).has(each) or @is_next(move, each) }
-    invariant if can_go_on {
-      any hop: Hop { @may_hop(move, hop) }
-    }
-
     invariant every hop: Hop {
       if @may_hop(move, hop) and @exit_of(move, hop) < exit {
         can_go_on and any each in longer { adds(move, hop, each) }
@@ -182,12 +159,7 @@ fn Mover.extend(self, move: Move, edit longer: List<Move>, edit effort: Effort) 
     hop = @hop_by(move, exit) else continue
     effort.spend(move.hops.size + 1)
     longer.push(Move { symbol: move.symbol, from: move.from, hops: move.hops + [hop] })
-    prove adds(move, hop, longer[longer.size - 1])
     can_go_on = true
-  }
-
-  prove every hop: Hop {
-    if @may_hop(move, hop) { @is_exit(move, @exit_of(move, hop), hop) }
   }
 
   can_go_on

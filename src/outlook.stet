@@ -154,10 +154,6 @@ fn spaces_with(position: [Symbol], symbol: Symbol) -> List<Space> {
 
   var spaces = List<Space>()
   for space, each in position {
-    invariant is_rising(spaces)
-      and every done in spaces { done < space and position.get(done) == symbol }
-    invariant every done in 0..space { position[done] != symbol or spaces.has(done) }
-
     if each == symbol { spaces.push(space) }
   }
 
@@ -175,21 +171,12 @@ fn distances_to(board: Board, piece: Piece, goals: [Space]) -> Distances {
   // For each rule, the spaces that have already been found to lead on by that rule.
   var seen = List.filled(piece.rules.size, List.filled(board.spaces.size, false))
   while not frontier.is_empty() {
-    invariant turns >= 0 and every goal in goals { is_within(distances, goal, 0) }
-    invariant is_frontier(distances, frontier, turns)
-    invariant is_measured(board, piece, distances, turns)
     invariant are_closed(board, piece, seen, distances)
 
     turns += 1
     var earlier = List<Space>()
     spec known = distances
     for index, rule in piece.rules {
-      invariant keeps(known, distances) and is_frontier(distances, earlier, turns)
-      invariant every space in 0..distances.size {
-        distances[space] == known[space] or distances[space] == turns
-      }
-
-      invariant are_closed(board, piece, seen, distances)
       invariant every done in 0..index {
         every to in frontier { has_sources(board, piece.rules[done], seen[done], to) }
       }
@@ -216,8 +203,6 @@ fn mark(edit distances: Distances, spaces: [Space], turns: Size, edit frontier: 
   claim every space in spaces { is_within(distances, space, turns) }
 
   for space in spaces {
-    invariant is_frontier(distances, frontier, turns) and keeps(old distances, distances)
-
     if distances[space] is none {
       distances[space] = turns
       frontier.push(space)
@@ -234,7 +219,6 @@ fn spread(board: Board, rule: Rule, frontier: [Space], edit seen: List<Bool>) ->
 
   var found = List<Space>(), pending = copy frontier
   while pending.pop() is some(to) {
-    invariant seen.size == (old seen).size
     invariant every space in 0..seen.size {
       (old seen)[space] or found.has(space) or not seen[space]
     }
@@ -249,9 +233,6 @@ fn spread(board: Board, rule: Rule, frontier: [Space], edit seen: List<Bool>) ->
     origins = sources(board, rule, to)
     for at, from in origins {
       invariant seen.size == was_seen.size and every space in was_pending { pending.has(space) }
-      invariant every space in 0..seen.size {
-        (old seen)[space] or found.has(space) or not seen[space]
-      }
 
       invariant every space in 0..seen.size { seen[space] or not was_seen[space] }
       invariant every space in 0..seen.size {

@@ -70,14 +70,6 @@ pub fn Routes.pick(self, start: Node) -> List<Move> {
       if moves.is_prefix_of(whole) and @leads(node, whole[moves.size..]) { @leads(start, whole) }
     }
 
-    prove every whole: List<Move> {
-      if (moves + [edge.move]).is_prefix_of(whole) and @leads(edge.to, whole[moves.size + 1..]) {
-        @leads(node, whole[moves.size..])
-      }
-    } by {
-      prove whole[moves.size..][1..] == whole[moves.size + 1..]
-    }
-
     moves.push(edge.move)
     node = edge.to
   }

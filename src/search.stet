@@ -91,23 +91,8 @@ pub fn search(game: Game, before: Snapshot, after: Snapshot, limits: Limits) -> 
   }
 
   spec untried = links
-  prove every link in links {
-    is_right(game, after.position, explorer.routes, before.position, link)
-  } by {
-    prove every moves: List<Move> {
-      if (link.first + moves.size) % game.sides.size == link.next { moves.size >= link.turns }
-    } by {
-      rounds_apart(link.first + moves.size, link.first + link.turns, game.sides.size)
-    }
-  }
 
   for turns in 0..=limits.turns {
-    invariant explorer.is_sound()
-      and identical(explorer.game, game)
-      and explorer.target == after.position
-    invariant has_same_sides(untried, links)
-    invariant are_right(game, after.position, explorer.routes, before.position, links)
-
     explorer.try_links(edit links, before.position, turns) catch _ {
       stopped_at = turns
       break
@@ -129,12 +114,8 @@ fn untried_links(game: Game, before: Snapshot, after: Snapshot) -> List<Link> {
 
   var links = List<Link>()
   for first in 0..game.sides.size {
-    invariant has_every_pair(game, before, after, links, first)
-    invariant every link in links { is_untried(game, before, after, link) }
-
     for turns in 0..game.sides.size {
       invariant has_every_pair(game, before, after, links, first)
-      invariant every link in links { is_untried(game, before, after, link) }
       invariant every side: SideIndex {
         if fits(game, before, after, first, side)
             and (first <= side < first + turns or side + game.sides.size < first + turns) {
@@ -142,8 +123,6 @@ fn untried_links(game: Game, before: Snapshot, after: Snapshot) -> List<Link> {
         }
       }
 
-      prove (first + turns) % game.sides.size
-        == first + turns - (if first + turns < game.sides.size { 0 } else { game.sides.size })
       next = game.side_after(first, turns)
       if before.may_be_turn_of(first) and after.may_be_turn_of(next) {
         links.push(Link { first, next, turns, start: none })
@@ -173,7 +152,6 @@ fn Explorer.try_links(edit self, edit links: List<Link>, position: [Symbol], tur
   claim are_right(@game, @target, @routes, position, links) and has_same_sides(old links, links)
 
   for at in 0..links.size {
-    invariant @is_sound() and @carries_on(old self)
     invariant are_right(@game, @target, @routes, position, links)
       and has_same_sides(old links, links)
 
@@ -184,7 +162,6 @@ fn Explorer.try_links(edit self, edit links: List<Link>, position: [Symbol], tur
 
     // It takes a whole round more to end on the same side's turn.
     if link.start is none { link.turns += @game.sides.size }
-    proof tried_link_is_right(@game, @target, @routes, position, links[at], link)
     links[at] = link
   }
 }

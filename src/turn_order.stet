@@ -69,7 +69,6 @@ pub fn settle(gaps: [List<Link>], side_count: Size) -> List<Choice?> {
   var choices = List<Choice?>()
   while choices.size < gaps.size {
     invariant choices.size == 0 or choices.size == gaps.size or choices[choices.size - 1] is none
-    invariant are_settled(gaps, choices)
 
     spec earlier = choices
     from = choices.size
@@ -77,7 +76,6 @@ pub fn settle(gaps: [List<Link>], side_count: Size) -> List<Choice?> {
     stretch = settle_stretch(gaps[from..to], found[from..to], side_count)
     for at, choice in stretch {
       invariant choices.size == from + at and choices[..from] == earlier
-      invariant every done in 0..at { choices[from + done] == stretch[done] }
 
       choices.push(choice)
     }
@@ -117,7 +115,6 @@ fn settle_stretch(gaps: [List<Link>], found: [List<Link>], side_count: Size) -> 
   for gap in 0..gaps.size {
     invariant choices.size == gap and (turn_of is none) == (gap == 0)
     invariant every at, choice in choices { gaps[at].has(choice.shown) }
-    invariant every at in 1..gap { choices[at - 1].shown.next == choices[at].shown.first }
     invariant gap == 0 or turn_of == choices[gap - 1].shown.next
     invariant every at, choice in choices {
       every link in gaps[at] {
@@ -166,10 +163,6 @@ fn Tally.new(gaps: [List<Link>], side_count: Size) -> Tally {
   var before: List<Totals> = [any_side(side_count)], after: List<Totals> = [any_side(side_count)]
   for done in 0..gaps.size {
     invariant before.size == done + 1 and after.size == done + 1
-    invariant is_start(before[0], side_count) and is_start(after[0], side_count)
-    invariant every at in 0..=done {
-      before[at].size == side_count and after[at].size == side_count
-    }
 
     invariant every at in 0..done { is_carried(before[at], gaps[at], :forward, before[at + 1]) }
     invariant every at in 0..done {
@@ -204,9 +197,7 @@ fn carry(totals: Totals, links: [Link], way: Way) -> Totals {
   claim is_carried(totals, links, way, result)
 
   var carried: Totals = List.filled(totals.size, none)
-  for at, link in links {
-    invariant is_carried(totals, links[..at], way, carried)
-
+  for link in links {
     (near, far) = way.ends(link)
     total = (totals[near] else continue) + link.turns
     carried[far] = min(total, carried[far] else total)

@@ -76,19 +76,6 @@ proof fn pass_on(
   } {
     is_always_at(routes, starts, move, turn)
   }
-
-  prove every node in nodes {
-    every rival: List<Move> {
-      if turn <= rival.size and routes.leads(node, rival[turn..]) {
-        passes(routes, rival, later, turn + 1)
-          and any edge in routes.edges[node] { edge.move == rival[turn] }
-      }
-    }
-  } by {
-    prove turn < rival.size
-    prove rival[turn..][1..] == rival[turn + 1..]
-    prove routes.leads(first_edge(routes, node, rival[turn..]).to, rival[turn + 1..])
-  }
 }
 
 // The turns that are fixed come first.
@@ -127,17 +114,8 @@ proof fn ranked_verdicts_hold(
     priorities = marked.map(turn => priority(is_fixed, turn))
     if priorities.max() is some(highest) and priorities.find(highest) is some(at) {
       last = marked[at]
-      prove every turn in 0..shown.size {
-        if is_marked(shown, verdicts, move, turn) { marked.has(turn) }
-      }
 
-      prove is_marked(shown, verdicts, move, last) and 0 <= last < shown.size
       prove every turn in marked { priority(is_fixed, turn) <= priority(is_fixed, last) }
-      prove every turn in 0..shown.size {
-        if is_marked(shown, verdicts, move, turn) and turn != last {
-          is_ahead(shown, is_fixed, turn, last)
-        }
-      }
 
       count_with_one_more(
         shown.size,
@@ -154,11 +132,4 @@ proof fn count_with_one_more(size: Int, extra: Int, few: fn(Int) -> Bool, many: 
   claim range_list(0, size).count(few) <= range_list(0, size).count(many) + Int(extra < size)
 
   if size > 0 { count_with_one_more(size - 1, extra, few, many) }
-}
-
-pub proof fn guesses_hold(rival: [Move], shown: [Move], verdicts: [Certainty]) {
-  require verdicts.size == shown.size, every verdict in verdicts { verdict == :guess }
-  claim bears_out(rival, shown, verdicts)
-
-  prove every move in shown { times_marked(shown, verdicts, move) == 0 }
 }

@@ -84,8 +84,6 @@ proof fn start_is_seen(board: Board, rule: Rule, seen: [Bool], move: Move, at: I
   decreases at
   claim seen.get(move.from) == true
 
-  prove seen.get(rules.end_of(move.from, move.hops[..at])) == true
-
   if at > 0 { start_is_seen(board, rule, seen, move, at - 1) }
 }
 

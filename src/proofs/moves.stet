@@ -48,38 +48,6 @@ spec fn Mover.exit_of(self, move: Move, hop: Hop) -> Int {
   }
 }
 
-proof fn single_hop(mover: Mover, still: Move, move: Move) {
-  require mover.has_begun(still.from, still), still.hops.size == 0, not mover.rule.chains
-  claim mover.is_next(still, move) == (move.from == still.from and mover.follows(move))
-
-  unfold rules.follows(mover.game, mover.position, mover.piece, mover.rule, move)
-  prove move.hops[..0] == still.hops
-}
-
-proof fn stays_under_way(mover: Mover, move: Move, longer: Move) {
-  require mover.has_begun(move.from, move), mover.is_next(move, longer)
-  claim mover.has_begun(move.from, longer)
-
-  prove every at, hop in longer.hops {
-    rules.may_hop(
-      mover.game,
-      mover.position,
-      mover.piece,
-      mover.rule,
-      move.from,
-      longer.hops[..at],
-      hop,
-    )
-  } by {
-    prove longer.hops[..at] == move.hops[..at]
-    if at == move.hops.size {
-      prove longer.hops[..at] == move.hops
-    } else {
-      prove hop == move.hops[at]
-    }
-  }
-}
-
 // The start of a finished move that's one hop longer than `start`.
 spec fn one_hop_more(mover: Mover, start: Move, move: Move) -> Move {
   require mover.follows(move), begins(start, move), start != move

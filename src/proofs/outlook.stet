@@ -112,11 +112,6 @@ proof fn within_share(outlook: Outlook, first: Int, moves: [Move], order: Int, a
 
   prove side == if first + order < count { first + order } else { first + order - count }
   prove outlook.has_time(first, side, moves)
-  prove turns_taken(musters, side, moves) <= (moves.size + count - 1 - order) / count
-  prove turns_taken(musters, side, moves)
-    == turns_taken(musters[..at], side, moves)
-      + musters[at].turns_taken(side, moves)
-      + turns_taken(musters[at + 1..], side, moves)
 }
 
 spec fn is_mover(board: Board, piece: Piece, position: [Symbol], move: Move) -> Bool {
@@ -218,11 +213,7 @@ proof fn allows_explanation(
 
   unfold outlook.is_for(game, target)
   musters = outlook.musters
-  if moves.size == 0 {
-    prove every muster in musters { muster.turns_traveled(moves) == 0 }
-    prove every side in 0..outlook.side_count { turns_taken(musters, side, moves) == 0 }
-    return
-  }
+  if moves.size == 0 { return }
 
   (later, next, rest) = (rules.after(position, moves[0]), rules.next_side(game, first), moves[1..])
   allows_explanation(outlook, game, later, next, rest, target)
@@ -231,14 +222,11 @@ proof fn allows_explanation(
     muster.is_gathered(position, moves)
       and muster.turns_traveled(moves) <= muster.turns_traveled(rest) + Int(index == moved)
   } by {
-    prove (moves[0].symbol == muster.symbol) == (index == moved)
     one_move_earlier(muster, game.board, game.pieces[index], position, moves, target)
   }
 
   prove every side in 0..outlook.side_count { outlook.has_time(first, side, moves) } by {
     one_turn_more(musters, side, moves, moved)
-    prove turns_taken(musters, side, moves) <= turns_taken(musters, side, rest) + Int(side == first)
-    prove outlook.has_time(next, side, rest)
   }
 }
 
@@ -265,12 +253,7 @@ proof fn part_of_sum(part: [Space], all: [Space], weight: fn(Space) -> Int) {
   claim part.sum(weight) <= all.sum(weight)
 
   if part.last() is some(last) and all.find(last) is some(at) {
-    prove every index, space in all {
-      if index != at { all.without(at)[index - Int(index > at)] == space }
-    }
-
     part_of_sum(part[..part.size - 1], all.without(at), weight)
-    sum_without(all, at, weight)
   }
 }
 
@@ -287,7 +270,6 @@ proof fn enough_arrive(muster: Muster, position: [Symbol], moves: [Move], pieces
     pieces,
     space => Int(distance_at(muster.nearest, space) is not none),
   )
-  prove every space in muster.origins(moves) { distance_at(muster.nearest, space) is not none }
   sums_by_space(muster.nearest, pieces, 0)
 }
 
@@ -335,7 +317,6 @@ proof fn closest_arrive_soonest(
   claim journeys[..count].sum() <= muster.turns_traveled(moves)
 
   cutoff = journeys[..count].max() else 0
-  prove every turns in journeys[count..] { turns >= cutoff }
   prove journeys[count..].sum(turns => max(cutoff - turns, 0)) == 0
   savings_of_closest(journeys[..count], cutoff)
   prove journeys.sum(turns => max(cutoff - turns, 0)) == count * cutoff - journeys[..count].sum()

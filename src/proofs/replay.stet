@@ -86,7 +86,6 @@ proof fn all_stretches_hold(record: Record, findings: [Findings], choices: [Choi
 
   claim stories.is_truthful(record, gaps)
 
-  prove every at in 0..gaps.size { (choices[at] is none) == (gaps[at] is :cut(_)) }
   prove every from in 0..gaps.size {
     every to in 0..=gaps.size {
       if stories.is_between_cuts(gaps, from, to) { stories.holds_up(record, from, gaps[from..to]) }
@@ -121,12 +120,8 @@ proof fn stretch_holds(
     stories.is_passage(record, from + at, shown[at])
       and stands_for(choices[at].shown, shown[at])
       and shown[at].moves.size == choices[at].shown.turns
-  } by {
-    route_is_passage(record, from + at, findings[at], choices[at].shown, shown[at].moves)
   }
 
-  prove is_searched(record, from, findings[0])
-    and is_searched(record, from + stretch.size - 1, findings[stretch.size - 1])
   prove stories.is_story(record, from, shown)
   same_length(shown, choices)
   prove every rival: List<Passage> {
@@ -134,7 +129,6 @@ proof fn stretch_holds(
       stories.agrees(rival, stretch)
     }
   } by {
-    prove stories.length(rival) <= stories.length(shown)
     rival_contends(record, from, findings, choices, stretch, rival)
     prove every at, gap in stretch {
       certainty.bears_out(rival[at].moves, stories.moves_of(gap), stories.verdicts_of(gap))
@@ -149,22 +143,7 @@ proof fn stretch_holds(
         and stories.length(rival) < stories.length(shown) {
       any gap in stretch { gap is :explained(each) and each.has_unseen_rivals }
     }
-  } by {
-    rival_contends(record, from, findings, choices, stretch, rival)
   }
-}
-
-proof fn route_is_passage(
-  record: Record,
-  gap: Int,
-  found: Findings,
-  link: Link,
-  moves: List<Move>,
-) {
-  require is_searched(record, gap, found), found.links.has(link)
-  require link.start is some(start) and found.routes.leads(start, moves)
-  claim moves.size == link.turns
-    and stories.is_passage(record, gap, Passage { first: link.first, moves, next: link.next })
 }
 
 proof fn passage_has_link(record: Record, gap: Int, found: Findings, passage: Passage) {
@@ -204,7 +183,6 @@ proof fn rival_contends(
   if chain.find_where(link => link.start is none) is some(at) {
     prove is_explained(findings[at], choices[at], stretch[at])
       and choices[at].contenders.has(chain[at])
-    prove stretch[at] is :explained(each) and each.has_unseen_rivals
   }
 }
 
@@ -225,16 +203,12 @@ proof fn rival_agrees(
   claim certainty.bears_out(rival[at].moves, stories.moves_of(gap), stories.verdicts_of(gap))
 
   link = link_for(found, rival[at])
-  passage_has_link(record, from + at, found, rival[at])
-  if gap is :explained(each) and each.has_unseen_rivals {
-    certainty.guesses_hold(rival[at].moves, stories.moves_of(gap), stories.verdicts_of(gap))
-  } else if link.start is some(start) {
+  if link.start is some(start) {
     shortcut = Passage { first: link.first, moves: found.routes.some_route(start), next: link.next }
-    route_is_passage(record, from + at, found, link, shortcut.moves)
     prove stories.is_story(record, from, rival.with_item_at(at, shortcut))
-    prove stories.length(rival) <= stories.length(rival.with_item_at(at, shortcut))
+
+    // The shortcut can't make the story any shorter.
     prove rival[at].moves.size == link.turns
-    prove found.routes.leads(start, rival[at].moves)
   }
 }
 

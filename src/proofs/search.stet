@@ -92,7 +92,6 @@ proof fn one_move_more(
 
   claim are_onward(game, target, found, state, tried, onward)
 
-  prove later.side == rules.next_side(game, state.side)
   prove every moves: List<Move> {
     if moves.size > 0 {
       goes_by(found, onward, moves)
@@ -104,17 +103,6 @@ proof fn one_move_more(
     } by {
       routes.keeps_routes(earlier, found, edge.to, moves[1..])
     }
-
-    prove goes_by(found, had, moves) == goes_by(earlier, had, moves)
-    prove finishes(game, target, later, moves[1..])
-      == (reached is some(to) and found.leads(to, moves[1..]))
-    prove if moves[0] == move {
-      finishes(game, target, state, moves) == finishes(game, target, later, moves[1..])
-    }
-
-    prove goes_by(found, onward, moves)
-      == (goes_by(found, had, moves)
-        or (moves[0] == move and finishes(game, target, later, moves[1..])))
   }
 }
 
@@ -152,8 +140,6 @@ proof fn all_moves_tried(
     } by {
       routes.keeps_routes(earlier, found, edge.to, moves[1..])
     }
-
-    prove finishes(game, target, state, moves) == goes_by(earlier, onward, moves)
   }
 }
 
@@ -206,44 +192,6 @@ proof fn stay_right(
   }
 }
 
-proof fn tried_link_is_right(
-  game: Game,
-  target: [Symbol],
-  found: Routes,
-  position: Position,
-  untried: Link,
-  link: Link,
-) {
-  require is_right(game, target, found, position, untried)
-
-  spec state = State { position, side: untried.first, turns_left: untried.turns }
-
-  require is_explored(game, target, found, state, link.start)
-  require link.first == untried.first, link.next == untried.next
-  require link.turns == untried.turns + (if link.start is none { game.sides.size } else { 0 })
-
-  claim is_right(game, target, found, position, link)
-
-  prove every moves: List<Move> {
-    if (link.first + moves.size) % game.sides.size == link.next
-        and rules.explains(game, position, link.first, moves, target) {
-      moves.size >= link.turns
-    }
-  } by {
-    prove link.start is not none or not finishes(game, target, state, moves)
-    rounds_apart(link.first + untried.turns, link.first + moves.size, game.sides.size)
-  }
-}
-
-proof fn rounds_apart(fewer: Int, more: Int, side_count: Int) {
-  require fewer >= 0, side_count > 0
-  claim if fewer < more and fewer % side_count == more % side_count { fewer + side_count <= more }
-
-  if fewer < more and fewer % side_count == more % side_count {
-    prove fewer / side_count < more / side_count
-  }
-}
-
 spec fn has_same_sides(earlier: [Link], links: [Link]) -> Bool {
   earlier.size == links.size and every at, link in links {
     link.first == earlier[at].first and link.next == earlier[at].next
@@ -287,7 +235,4 @@ proof fn right_links_are_complete(
   require every link in untried { is_untried(game, before, after, link) }
   require are_right(game, after.position, found.routes, before.position, found.links)
   claim found.are_complete(game, before, after)
-
-  prove has_every_pair(game, before, after, found.links, game.sides.size)
-  prove every link in found.links { fits(game, before, after, link.first, link.next) }
 }

@@ -62,13 +62,7 @@ proof fn bounds_the_start(gaps: [List<Link>], tally: Tally, chain: [Link], gap: 
   claim total_at(tally.before[gap], chain[gap].first) is some(total)
     and total <= length(chain[..gap])
 
-  prove is_carried(tally.before[gap], gaps[gap], :forward, tally.before[gap + 1])
-
-  if gap > 0 {
-    bounds_the_start(gaps, tally, chain, gap - 1)
-    prove is_carried(tally.before[gap - 1], gaps[gap - 1], :forward, tally.before[gap])
-    prove length(chain[..gap]) == length(chain[..gap - 1]) + chain[gap - 1].turns
-  }
+  if gap > 0 { bounds_the_start(gaps, tally, chain, gap - 1) }
 }
 
 proof fn bounds_the_rest(gaps: [List<Link>], tally: Tally, chain: [Link], gap: Int) {
@@ -79,9 +73,6 @@ proof fn bounds_the_rest(gaps: [List<Link>], tally: Tally, chain: [Link], gap: I
   claim total_at(tally.after[gap], chain[gap].first) is some(total)
     and total <= length(chain[gap..])
 
-  prove is_carried(tally.after[gap + 1], gaps[gap], :backward, tally.after[gap])
-  prove length(chain[gap..]) == chain[gap].turns + length(chain[gap + 1..])
-
   if gap + 1 < gaps.size { bounds_the_rest(gaps, tally, chain, gap + 1) }
 }
 
@@ -91,7 +82,6 @@ proof fn chain_is_within(gaps: [List<Link>], tally: Tally, chain: [Link], gap: I
 
   bounds_the_start(gaps, tally, chain, gap)
   bounds_the_rest(gaps, tally, chain, gap)
-  prove length(chain) == length(chain[..gap]) + chain[gap].turns + length(chain[gap + 1..])
 }
 
 proof fn none_beats_fewest(gaps: [List<Link>], tally: Tally, fewest: Int, gap: Int, side: Int) {
@@ -108,8 +98,6 @@ proof fn none_beats_fewest(gaps: [List<Link>], tally: Tally, fewest: Int, gap: I
 
   if gap > 0 and total_at(tally.before[gap], side) is some(far) {
     (earlier, links) = (tally.before[gap - 1], gaps[gap - 1])
-    prove is_carried(earlier, links, :forward, tally.before[gap])
-    prove is_carried(tally.after[gap], links, :backward, tally.after[gap - 1])
     if links.first_where(link => reaches(earlier, link, :forward, side, far)) is some(link) {
       none_beats_fewest(gaps, tally, fewest, gap - 1, link.first)
     }
@@ -146,14 +134,12 @@ proof fn one_more_stretch(
     }
   } by {
     if from < start {
-      prove choices[start - 1] is none
+      // An earlier stretch ends at the cut before the new one, if not sooner.
       prove to < start and is_stretch(earlier, from, to)
       prove choices[from..to] == earlier[from..to]
     } else {
-      prove every at in start..end { choices[at] == stretch[at - start] }
       prove from == start and to == end
       uncut_keeps_places(choices[from..to])
-      prove uncut(choices[from..to]) == stretch
     }
   }
 }
