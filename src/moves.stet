@@ -136,7 +136,7 @@ fn Mover.add(self, edit moves: List<Move>, from: Space, edit effort: Effort) {
 }
 
 // Adds each move that's one hop longer, and returns whether there was any.
-fn Mover.extend(self, move: Move, edit longer: List<Move>, edit effort: Effort) -> Bool {
+inline fn Mover.extend(self, move: Move, edit longer: List<Move>, edit effort: Effort) -> Bool {
   claim if succeeds {
     every each: Move {
       longer.has(each) == ((old longer).has(each) or @is_next(move, each))
@@ -166,7 +166,7 @@ fn Mover.extend(self, move: Move, edit longer: List<Move>, edit effort: Effort) 
 }
 
 // Returns the hop by one of the exits of the space that a move has reached, if the rule allows it.
-fn Mover.hop_by(self, move: Move, exit: Size) -> Hop? {
+inline fn Mover.hop_by(self, move: Move, exit: Size) -> Hop? {
   claim if result is some(hop) { @may_hop(move, hop) }
   claim every hop: Hop {
     if @may_hop(move, hop) and @is_exit(move, exit, hop) { result == hop }
