@@ -74,6 +74,23 @@ test "the search's limits can be set" with scenarios {
   })
 }
 
+test "a rival that the limits hide makes every move a guess, and the list says so" with scenarios {
+  with_tool(() => {
+    game = chase.cut_text("snapshot").0
+    record = "{game}snapshot\n F at a1\n G at d1\nsnapshot\n F at a2\n G at d2\n"
+    expect run_command("- --list --effort 4", input: record).stdout.lines()[3..] == [
+      "  2 turns. The search's limits leave other ways open.",
+      "  1. Fox: fox a1 → a2 (guess)",
+      "  2. Geese: goose d1 → d2 (guess)",
+    ]
+    expect run_command("- --list --effort 4", input: "{record} next Geese").stdout.lines()[3..] == [
+      "  2 turns, the only shortest explanation.",
+      "  1. Geese: goose d1 → d2 (certain)",
+      "  2. Fox: fox a1 → a2 (certain)",
+    ]
+  })
+}
+
 test "each failure has its message and its exit code" with scenarios {
   with_tool(() => {
     expect run_command("-", input: " step")

@@ -11,6 +11,9 @@ fn check_picture(inferred: Replay) {
   (game, snapshots) = (inferred.record.game, inferred.record.snapshots)
   frames = viewer.watch(draw(inferred))
   expect frames[0].names == game.board.spaces.map(place => place.name)
+  turns = inferred.gaps.flat_map(gap => if gap is :explained(each) { each.turns } else { [] })
+  expect frames[0].key_and_timeline_dashes
+    == [false, true] + turns.map(turn => turn.certainty == :guess)
   parts = frames.chunks_by(frame => frame.banner.is_empty()).list()
   expect parts.size == 2 * snapshots.size - 1
   for index, snapshot in snapshots {
@@ -61,6 +64,8 @@ fn check_moves(game: Game, scene: [Frame], explanation: Explanation) {
       check_trails(game, frame.trails, explanation.turns[..at + 1])
       expect frame.trails.map(trail => trail.is_faint) == List.filled(at, true) + [false]
       check_caption(game, frame.panel.last_items(3), at + 1, turn)
+      expect frame.panel_dashes.last() == (turn.certainty == :guess)
+      expect frame.panel[1].ends_with("leave other ways open.") == explanation.has_unseen_rivals
     }
 
     check_move(turns[at], position, turn.move)

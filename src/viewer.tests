@@ -51,6 +51,14 @@ fn Element.numbers(self, name: Str) -> List<F64> {
   @get(name).split_in(separators).filter_map(word => word.to_float())
 }
 
+const divider = "#e6dcc4"
+
+// It's none for anything but a line that stands for a move.
+fn Element.is_dashed(self) -> Bool? {
+  if @tag != "path" or @get("stroke") == "" or @get("stroke") == divider { return none }
+  @numbers("stroke-dasharray") is [_, gap] and gap > 0.0
+}
+
 // Returns when an animation begins and ends.
 fn Element.times(self) -> (F64, F64)? {
   begin = try (try @attributes.get("begin")).strip_prefix("clock.begin+")
@@ -131,6 +139,8 @@ pub data Frame {
   curtain: List<Text>,
   is_board_hidden: Bool,
   panel: List<Text>,
+  panel_dashes: List<Bool>,
+  key_and_timeline_dashes: List<Bool>,
 }
 
 // Returns a frame for each time that an animation begins or ends, through one loop of the replay.
@@ -157,6 +167,8 @@ fn frame(screen: Element) -> Frame {
     curtain: screen.layer("cuts").words(),
     is_board_hidden: is_board_hidden(screen),
     panel: panels.flat_map(each => each.words()),
+    panel_dashes: panels.flat_map(panel => panel.all().filter_map(each => each.is_dashed())),
+    key_and_timeline_dashes: screen.children.filter_map(each => each.is_dashed()),
   }
 
   for sprite in screen.layer("pieces").children { seen.add_piece(spaces, sprite) }
@@ -210,7 +222,7 @@ fn Spaces.trail(self, group: Element) -> Trail {
     Stroke {
       curve: Curve { from: @nearest(points), to: @nearest(points[4..]), points },
       color: path.get("stroke"),
-      is_dashed: path.numbers("stroke-dasharray") is [_, gap] and gap > 0.0,
+      is_dashed: path.is_dashed() == true,
     }
   })
 
