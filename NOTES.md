@@ -29,4 +29,11 @@
 - A side with no legal move, or no pieces left, ends the game.
 - Two equal snapshots take no turns, unless the turn order needs some.
 - Any slant counts as a diagonal, and a jump's direction is from where it starts to where it lands.
+- A hop is drawn as an arc from where it starts to where it lands. On a bent line or a ring, that
+  needn't pass over the piece that it jumps.
+- To place a `space` beside a drawing: a drawn space's X is its column in the file, counting from 0.
+  Its Y is 0 on the drawing's first line, and one less on each later one that isn't blank or a comment.
+- The lines in a drawn snapshot are ignored, and each row's spaces are read from left to right. All
+  the words after `snapshot` are its label.
+- A line ends with LF or CR LF. Any other line break inside one is a mistake, even in a comment.
 - The replay loops. A viewer that can't animate shows the first snapshot.

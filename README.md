@@ -90,20 +90,35 @@ the search and make more moves certain.
 
 ## How sure is it?
 
-**Proved**
-- No move is marked certain unless it's in every explanation that the search hands over to be
-  judged. That the search finds all the shortest ones, and hands them over, is only tested.
+**Proved,** for any board, rules, snapshots and limits. Here an explanation covers a whole stretch of
+snapshots between cuts.
+- Every move is legal, the sides take turns, and the moves pass exactly through each snapshot.
+- No move is marked certain unless every shortest explanation plays it in that gap, even one beyond
+  the search's limits. If its order isn't guessed, they all play it at that turn. If it's marked
+  certain twice in a gap, they all play it at least twice.
+- What's shown is a shortest explanation, unless one of its gaps is marked to say that the search's
+  limits leave other ways open.
 - Playing a move puts the piece on its last space, empties the spaces that it left or captured on,
   and changes nothing else.
 
-**Checked on every run,** by a referee that's apart from the search: every move is legal, the sides
-take turns, and each explanation ends exactly on its snapshot. If that failed, the program would
+src/stories.stet states the first three, and src/rules.stet says what a legal move is.
+
+**Where the proofs stop.** They begin with the record as it was read, with each space's neighbors and
+jumps, and end with the moves and their verdicts. Reading the text, and drawing or listing the result,
+are only tested. They'd also hold for a program that cut every gap or called every move a guess, and
+they say nothing of a run that crashes.
+
+**Checked on every run** as well, by a referee that's apart from the search: every move is legal, the
+sides take turns, and each explanation ends exactly on its snapshot. If that failed, the program would
 stop with no replay.
 
 **Tested**
-- On random small games, against a brute-force model: the legal moves, the referee, that
-  explanations are shortest and are counted correctly, which moves are certain and at which turns,
-  and that a gap is cut only when it has to be.
-- That the animation stands exactly as in each snapshot, lifts each captured piece, dashes each guess
-  and labels each cut.
-- Reading records, and the messages for their mistakes.
+- On random small games, against a brute-force model that has its own lines and directions. The
+  boards have diagonals, missing spaces and links, rings and bent lines. This covers each space's
+  neighbors and jumps, the legal moves, the referee, the count of explanations, that moves aren't
+  called guesses needlessly, and that a gap is cut only when it has to be, with the true reason.
+- The SVG, read back at each moment that an animation begins or ends: where pieces rest, travel and
+  are lifted, where each trail runs and whether it's dashed, and when each trail, cut, snapshot and
+  move's caption is on screen. The tests read it themselves, and don't run a browser.
+- Reading records, against a second reader, with slips of one character, word or line. Each such text
+  is refused at a line that's wrong, or read as just what it says.
