@@ -115,6 +115,11 @@ proof fn ranked_verdicts_hold(
     if priorities.max() is some(highest) and priorities.find(highest) is some(at) {
       last = marked[at]
 
+      // The prover finds the next step more surely by the index.
+      prove every index in 0..marked.size {
+        priorities[index] == priority(is_fixed, marked[index]) and priorities[index] <= highest
+      }
+
       prove every turn in marked { priority(is_fixed, turn) <= priority(is_fixed, last) }
 
       count_with_one_more(
