@@ -102,6 +102,14 @@ test "each failure has its message and its exit code" with scenarios {
   })
 }
 
+test "a record from standard input isn't overwritten" with scenarios {
+  with_tool(() => {
+    expect run_command("- -o chase", input: chase)
+      == failed(2, "the output would overwrite the record")
+    expect read_file("chase") == chase
+  })
+}
+
 test "the picture dashes each guess, lifts each capture and labels each cut" with scenarios {
   with_tool(() => {
     drawn = run_command("chase").stdout
