@@ -16,6 +16,7 @@
 4. If a gap can be explained within the search's limits, I'm shown a shortest explanation.
 5. A gap with no explanation is a cut whose label says why. No moves are made up to cross it.
 6. A mistake in my file is reported with its line, and never read as some other game.
+7. Saving a replay never overwrites my record, however I passed it in.
 
 ## Other rules
 - If a gap's explanations can't follow on from the turn order of the gaps before it, that later gap
@@ -37,3 +38,4 @@
   the words after `snapshot` are its label.
 - A line ends with LF or CR LF. Any other line break inside one is a mistake, even in a comment.
 - The replay loops. A viewer that can't animate shows the first snapshot.
+- `-o` refuses a file that holds just the same text as the record, even if it's a copy.

@@ -29,13 +29,16 @@ table Trouble | exit_code: u8 {
 data Failure { trouble: Trouble, message: Text }
 
 fn read_text(options: Options) -> Text {
-  path = options.record.path()
-  if path is some(input) and options.out is some(out) and io.is_same_file(input, out.path()) {
+  io.reader_or_stdin(options.record.path()).read_all().into_text()
+    else fail Failure { trouble: :mistake, message: "the record isn't UTF-8 text" }
+}
+
+// A record that came through a pipe has no path to compare, so it's known by its text.
+fn protect_record(out: Path, text: Str) {
+  could_be_record = io.stat(out) is some(stat) and stat.kind == :file and stat.size == text.size
+  if could_be_record and io.read(out) == text.bytes {
     fail Failure { trouble: :unreadable, message: "the output would overwrite the record" }
   }
-
-  io.reader_or_stdin(path).read_all().into_text()
-    else fail Failure { trouble: :mistake, message: "the record isn't UTF-8 text" }
 }
 
 fn listing(inferred: Replay) -> Text {
@@ -48,6 +51,12 @@ fn run(options: Options) {
   }
 
   playtest = record.parse(text) catch e { fail Failure { trouble: :mistake, message: "{e}" } }
+  if options.out is some(out) {
+    protect_record(out.path(), text) catch io.Error(e) {
+      fail Failure { trouble: :unwritable, message: "{e}" }
+    }
+  }
+
   inferred = replay.infer(playtest, Limits { turns: options.turns, effort: options.effort })
   output = if options.list { listing(inferred) } else { picture.draw(inferred) }
   io.save_or_print(options.out?.path(), add => add(output)) catch e {
