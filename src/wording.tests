@@ -1,0 +1,36 @@
+import ./game { Rule }
+import ./record { Snapshot }
+import ./samples { duel, grid }
+import ./search { Limits }
+
+// Each snapshot is one row of spaces, along which the pieces step.
+fn walk(rows: [Text]) -> Record {
+  Record {
+    title: "",
+    game: duel(grid(rows[0].size, 1), [Rule { manner: :step }]),
+    snapshots: rows.map(row => Snapshot { label: "", position: row.bytes }),
+  }
+}
+
+// Returns the line that sums up each gap.
+fn summaries(record: Record, limits: Limits) -> List<Text> {
+  paragraphs = listing(replay.infer(record, limits)).join("\n")
+  paragraphs.split_text("\n\n").list()[1..].map(gap => "{gap.lines()[1].trim()}")
+}
+
+const roomy = Limits { turns: 30, effort: 100_000 }
+
+test "an explanation isn't the only one if a rival beyond another gap's limit would replace it" {
+  record = walk(["A.B...", "A....B", "A...B."])
+  expect summaries(record, roomy)[1] == "1 turn, one of 2 shortest explanations."
+  expect summaries(record, Limits { ..roomy, turns: 5 })[1]
+    == "3 turns. The search's limits leave other ways open."
+}
+
+test "a gap with no moves also says if the limits leave other ways open" {
+  var record = walk([".AB...", ".AB...", "..AB..", "...AB."])
+  record.snapshots[0].next = 0
+  expect summaries(record, roomy)[0] == "The board didn't change."
+  expect summaries(record, Limits { ..roomy, turns: 6 })[0]
+    == "0 turns. The search's limits leave other ways open."
+}
