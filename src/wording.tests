@@ -34,3 +34,25 @@ test "a gap with no moves also says if the limits leave other ways open" {
   expect summaries(record, Limits { ..roomy, turns: 6 })[0]
     == "0 turns. The search's limits leave other ways open."
 }
+
+test "higher limits change no summary of an uncut replay, unless it says that they might" {
+  rows = ["AB...", "A.B..", "A..B.", "A...B", ".AB..", ".A.B.", ".A..B", "..AB.", "..A.B", "...AB"]
+  for middle in rows {
+    for ends in 0..rows.size * rows.size {
+      record = walk([rows[ends / rows.size], middle, rows[ends % rows.size]])
+      truth = summaries(record, roomy)
+      expect truth.all(line => not line.contains("limits"))
+      for limit in 1..=6 {
+        check_summaries(summaries(record, Limits { ..roomy, turns: limit }), truth)
+        check_summaries(summaries(record, Limits { ..roomy, effort: 10 * limit }), truth)
+      }
+    }
+  }
+}
+
+fn check_summaries(shown: [Text], truth: [Text]) {
+  if shown.any(line => line.starts_with("CUT")) { return }
+  for gap, line in shown {
+    if not line.ends_with("leave other ways open.") { expect line == truth[gap] }
+  }
+}
