@@ -22,8 +22,9 @@
 - If a gap's explanations can't follow on from the turn order of the gaps before it, that later gap
   is the one that's cut. After a cut any side may move, unless the snapshot says who's next.
 - If an explanation beyond `--turns` or `--effort` could be as short overall as the one shown, the
-  moves that it might replace are all guesses, and the caption says that the limits leave other ways
-  open. Higher limits may also explain a cut, which can change the turn order on each side of it.
+  moves that it might replace are all guesses. The caption of each gap that it might change says
+  that the limits leave other ways open, and gives no count.
+- Higher limits may explain a cut, which can change the turn order on each side of it.
 - Two moves are the same only if the same kind of piece takes the same path and captures the same
   kinds. Pieces of one kind aren't told apart.
 - A move that's shown twice in a gap is certain only as many times as every explanation has it.

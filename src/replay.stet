@@ -88,20 +88,23 @@ fn explain(found: Findings, choice: Choice) -> Explanation {
   claim is_explained(found, choice, :explained(result))
 
   moves = found.routes.pick(choice.shown.start else panic("a link that's shown was found"))
-  has_unseen_rivals = choice.contenders.any(link => link.start is none)
-  verdicts = if has_unseen_rivals {
+  verdicts = if choice.contenders.any(link => link.start is none) {
     List.filled(moves.size, Certainty.guess)
   } else {
     certainty.judge(found.routes, choice.contenders.filter_map(link => link.start), moves)
   }
 
+  // A rival that's beyond the limits in another gap may cross this one by a way that was found.
+  counted = choice.shortest.filter_map(link => link.start)
+  has_unseen_rivals =
+    not choice.contenders.all(link => link.start is some(start) and counted.has(start))
   explanation = Explanation {
     first: choice.shown.first,
     turns: List.filled_by(moves.size, turn => Turn {
       move: moves[turn],
       certainty: verdicts[turn],
     }),
-    count: found.routes.count(choice.shortest.filter_map(link => link.start)),
+    count: found.routes.count(counted),
     has_unseen_rivals,
   }
 

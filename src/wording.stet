@@ -26,9 +26,9 @@ pub fn gap_words(record: Record, gap: Size) -> Text {
 }
 
 pub fn explanation_words(explanation: Explanation) -> Text {
-  if explanation.turns.is_empty() { return "The board didn't change." }
   turns = explanation.turns.size.with_noun("turn", "turns")
   if explanation.has_unseen_rivals { return "{turns}. The search's limits leave other ways open." }
+  if explanation.turns.is_empty() { return "The board didn't change." }
   match explanation.count {
     some(1) => "{turns}, the only shortest explanation."
     some(count) => "{turns}, one of {count.with_commas()} shortest explanations."

@@ -12,11 +12,8 @@ spec fn is_explained(found: Findings, choice: Choice, gap: Gap) -> Bool {
 
   explanation.first == choice.shown.first
     and (choice.shown.start is some(start) and found.routes.leads(start, moves))
-    and if explanation.has_unseen_rivals {
-      every verdict in verdicts { verdict == :guess }
-    } else {
-      is_judged
-    }
+    and (is_judged
+      or (explanation.has_unseen_rivals and every verdict in verdicts { verdict == :guess }))
 }
 
 spec fn is_searched(record: Record, gap: Int, found: Findings) -> Bool {
