@@ -102,6 +102,13 @@ test "each failure has its message and its exit code" with scenarios {
   })
 }
 
+test "a letter that isn't in UTF-8 is reported with its line" with scenarios {
+  with_tool(() => {
+    expect run_command("-", input: concat(["# Notes\ntitle Caf", [0xe9], "\n"]))
+      == failed(1, "line 2: this line isn't UTF-8 text")
+  })
+}
+
 test "a record from standard input isn't overwritten" with scenarios {
   with_tool(() => {
     expect run_command("- -o chase", input: chase)
