@@ -109,6 +109,14 @@ test "a letter that isn't in UTF-8 is reported with its line" with scenarios {
   })
 }
 
+test "so is any stray byte, anywhere" (place: u16, byte: u8) with scenarios {
+  with_tool(() => {
+    at = Int(place) % (chase.size + 1)
+    expect run_command("-", input: concat([chase[..at], [byte | 0x80], chase[at..]]))
+      == failed(1, "line {chase[..at].count("\n") + 1}: this line isn't UTF-8 text")
+  })
+}
+
 test "a record from standard input isn't overwritten" with scenarios {
   with_tool(() => {
     expect run_command("- -o chase", input: chase)
