@@ -3,6 +3,7 @@ import cli
 import io
 import printf
 import system
+import ./outline
 import ./picture
 import ./record
 import ./replay { Replay }
@@ -28,15 +29,10 @@ table Trouble | exit_code: u8 {
 
 data Failure { trouble: Trouble, message: Text }
 
-fn read_text(options: Options) -> Text {
-  io.reader_or_stdin(options.record.path()).read_all().into_text()
-    else fail Failure { trouble: :mistake, message: "the record isn't UTF-8 text" }
-}
-
 // A record that came through a pipe has no path to compare, so it's known by its text.
-fn protect_record(out: Path, text: Str) {
-  could_be_record = io.stat(out) is some(stat) and stat.kind == :file and stat.size == text.size
-  if could_be_record and io.read(out) == text.bytes {
+fn protect_record(out: Path, bytes: [u8]) {
+  could_be_record = io.stat(out) is some(stat) and stat.kind == :file and stat.size == bytes.size
+  if could_be_record and io.read(out) == bytes {
     fail Failure { trouble: :unreadable, message: "the output would overwrite the record" }
   }
 }
@@ -46,13 +42,16 @@ fn listing(inferred: Replay) -> Text {
 }
 
 fn run(options: Options) {
-  text = read_text(options) catch io.Error(e) {
+  bytes = io.reader_or_stdin(options.record.path()).read_all() catch e {
     fail Failure { trouble: :unreadable, message: "{e}" }
   }
 
-  playtest = record.parse(text) catch e { fail Failure { trouble: :mistake, message: "{e}" } }
+  playtest = record.parse(outline.decode(bytes)) catch e {
+    fail Failure { trouble: :mistake, message: "{e}" }
+  }
+
   if options.out is some(out) {
-    protect_record(out.path(), text) catch io.Error(e) {
+    protect_record(out.path(), bytes) catch io.Error(e) {
       fail Failure { trouble: :unwritable, message: "{e}" }
     }
   }

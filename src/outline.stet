@@ -21,6 +21,17 @@ pub fn Section.keyword(self) -> Text { @heading.words()[0] }
 // Returns what follows the heading's first word.
 pub fn Section.rest(self) -> Text { @heading.words()[1..].join(" ") }
 
+pub fn decode(bytes: [u8]) -> Text {
+  var lines = List<Text>()
+  for line in bytes.split('\n') {
+    text = line.utf8()
+      else fail Mistake { line: lines.size + 1, message: "this line isn't UTF-8 text" }
+    lines.push(text)
+  }
+
+  lines.join("\n")
+}
+
 // Blank lines and comments are left out.
 pub fn sections(text: Str) -> List<Section> {
   var found = List<Section>()
