@@ -56,7 +56,7 @@ test "each mistake is reported with its line" {
 
 test "a line break of another kind can't hide a line in a comment, a title or a label" {
   above = each("# House rule:", "title Ants", "snapshot Lunch")
-  odd_break = each("\r", "\u{b}", "\u{85}", "\u{2028}", "\u{2029}")
+  odd_break = each("\r", "\u{b}", "\u{c}", "\u{85}", "\u{2028}", "\u{2029}")
   expect parse("{base}\nsnapshot\n A at a2\n{above}{odd_break}captures required") fails Mistake {
     line: some(11),
     message: "this line has an unusual line break in it, so delete that and press Enter",
