@@ -56,7 +56,9 @@ pub fn sections(text: Str) -> List<Section> {
 
 // Some editors start a new line at these. What follows one would look like a line of its own, but
 // be read as part of a comment or a label.
-fn is_line_break(char: Char) -> Bool { char is '\r' | '\u{b}' | '\u{85}' | '\u{2028}' | '\u{2029}' }
+fn is_line_break(char: Char) -> Bool {
+  char is '\r' | '\u{b}' | '\u{c}' | '\u{1c}'..='\u{1e}' | '\u{85}' | '\u{2028}' | '\u{2029}'
+}
 
 pub fn only(all: [Section], keyword: Str) -> List<Section> {
   all.filter(section => section.keyword() == keyword)

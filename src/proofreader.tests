@@ -49,7 +49,17 @@ fn Reader.split(edit self, text: Str) -> List<Row> {
       words: line.words().map(word => "{word}"),
     }
 
-    for odd_break in ["\r", "\u{b}", "\u{85}", "\u{2028}", "\u{2029}"] {
+    for odd_break in [
+      "\r",
+      "\u{b}",
+      "\u{c}",
+      "\u{1c}",
+      "\u{1d}",
+      "\u{1e}",
+      "\u{85}",
+      "\u{2028}",
+      "\u{2029}",
+    ] {
       @check(row.number, not row.text.contains(odd_break))
     }
 
