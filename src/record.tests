@@ -67,6 +67,11 @@ test "nor is one skipped as a blank line, which would drop a link from a drawing
   expect parse(base.replace("|", "\u{b}")) fails Mistake { line: some(3), .. }
 }
 
+test "a note of the turn or of a piece isn't lost in a snapshot's label" {
+  note = each("next Amber", "A at b2 c2")
+  expect second("snapshot Lunch {note}\n A at a2") fails Mistake { line: some(9), .. }
+}
+
 // Lists all that a record holds, in the proofreader's words.
 fn facts(record: Record) -> List<Text> {
   (game, board) = (record.game, record.game.board)
