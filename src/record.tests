@@ -201,3 +201,20 @@ test "so is a record with any one line dropped, or moved or copied to anywhere" 
     }
   }
 }
+
+test "a snapshot whose lines run together is refused, or means what it did apart" {
+  game = every_feature.cut_text("snapshot").0
+  var lines: List<Text> =
+    each(["next Blue", "A at a1 den", "B at b2"], ["next Blue", "A . B", ". B ."])
+  lines.swap(0, each(0..3))
+  var apart = "{game}snapshot\n A at a1\nsnapshot{each("", " The next Blue attack")}"
+  var together = copy apart
+  for line in lines {
+    apart.add("\n {line}")
+    together.add("{each("", "\n")} {line}")
+  }
+
+  meant = parse(apart).snapshots[1]
+  record = parse(together) catch _ { return }
+  expect Snapshot { ..record.snapshots[1], label: meant.label } == meant
+}
