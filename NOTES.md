@@ -35,8 +35,9 @@
   needn't pass over the piece that it jumps.
 - To place a `space` beside a drawing: a drawn space's X is its column in the file, counting from 0.
   Its Y is 0 on the drawing's first line, and one less on each later one that isn't blank or a comment.
-- The lines in a drawn snapshot are ignored, and each row's spaces are read from left to right. All
-  the words after `snapshot` are its label.
+- The lines in a drawn snapshot are ignored, and each row's spaces are read from left to right.
+- All the words after `snapshot` are its label. It's a mistake for it to end like `next Fox` or
+  `G at c1`, with the game's own names, unless the lines below say the same.
 - A line ends with LF or CR LF. Any other line break inside one is a mistake, even in a comment.
 - The replay loops. A viewer that can't animate shows the first snapshot.
 - `-o` refuses a file that holds just the same text as the record, even if it's a copy.

@@ -219,4 +219,19 @@ fn Reader.snapshot(edit self, heading: Row, index: Int) {
       @note("at {index} {spots[column].name} {Char(mark)}")
     }
   }
+
+  @label(heading, index)
+}
+
+// A label may end like a line of its snapshot only if the snapshot says the same.
+fn Reader.label(edit self, heading: Row, index: Int) {
+  if heading.words.last_items(2) is ["next", side] and @sides.has(side) {
+    @check(heading.number, @reading.facts.has("next {index} {side}"))
+  }
+
+  at = heading.words.find_last_where(word => word == "at") else return
+  (letter, names) = (heading.words[at - 1], heading.words[at + 1..])
+  if @owners.has(letter) and names.all(name => @spots.any(spot => spot.name == name)) {
+    @check(heading.number, names.all(name => @reading.facts.has("at {index} {name} {letter}")))
+  }
 }

@@ -28,7 +28,9 @@ pub fn parse(text: Str) -> Record {
   game = rulebook.read_game(sections)
   var snapshots = List<Snapshot>()
   for index, section in outline.only(sections, "snapshot") {
-    snapshots.push(read_snapshot(game, section, index + 1))
+    snapshot = read_snapshot(game, section, index + 1)
+    check_label(game, snapshot, section.heading)
+    snapshots.push(snapshot)
   }
 
   if snapshots.size < 2 {
@@ -73,6 +75,29 @@ fn read_snapshot(game: Game, section: Section, number: Int) -> Snapshot {
       read_lists(game, lists)
     },
     next,
+  }
+}
+
+// A note that ends up in the label would otherwise be ignored.
+fn check_label(game: Game, snapshot: Snapshot, heading: Line) {
+  words = heading.words()
+  for at in 1..words.size {
+    if is_missing_note(game, snapshot, words[at..]) {
+      fail heading.mistake("put {words[at..].join(" ")} on a line below, or reword the label")
+    }
+  }
+}
+
+// Whether the words say whose turn it is or where pieces are, and the snapshot doesn't say so.
+fn is_missing_note(game: Game, snapshot: Snapshot, words: [Text]) -> Bool {
+  match words {
+    ["next", name] =>
+      game.sides.find_where(side => side.name == name) is some(side) and snapshot.next != side
+    [letter, "at", ..] if game.pieces.any(piece => letter.bytes == [piece.symbol]) => {
+      spaces = words[2..].filter_map(name => game.board.find(name))
+      spaces.size == words.size - 2 and spaces.any(space => snapshot.position[space] != letter[0])
+    }
+    else => false
   }
 }
 

@@ -72,6 +72,12 @@ test "a note of the turn or of a piece isn't lost in a snapshot's label" {
   expect second("snapshot Lunch {note}\n A at a2") fails Mistake { line: some(9), .. }
 }
 
+test "a label may still use those words, or repeat a note" {
+  label =
+    each("next Amber", "A at a2", "The next day", "The next Amber move", "A at last", "Met at b2")
+  expect second("snapshot {label}\n next Amber\n A at a2").label == label
+}
+
 // Lists all that a record holds, in the proofreader's words.
 fn facts(record: Record) -> List<Text> {
   (game, board) = (record.game, record.game.board)
