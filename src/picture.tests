@@ -160,3 +160,19 @@ test "so does a gap whose moves take a second page, and each kind of cut" {
   expect hurried.gaps is [:cut(:gave_up(_)), ..]
   for inferred in [long, short, hurried] { check_picture(inferred) }
 }
+
+test "a jump round a ring passes the piece that it takes, and not one inside the ring" {
+  pond = (examples.first_where(((name, _)) => name == "lily-pond.txt")
+    else panic("no pond")).1.utf8_lossy()
+  shots = "snapshot\n N at SE\n F at NE\n H at ne\nsnapshot\n N at N\n H at ne"
+  playtest = record.parse("{pond.cut_text("snapshot").0}{shots}")
+  frames = viewer.watch(draw(replay.infer(playtest, Limits { turns: 1, effort: 1000 })))
+  last = frames[frames.size - 1]
+  [to_frog, to_heron] = ["NE", "ne"].map(name => {
+    last.trails[0].strokes[0].curve.distance(
+      last.centers[last.names.find(name) else panic("no such space")]
+    )
+  }) else panic("two names")
+
+  expect to_frog < to_heron
+}

@@ -115,14 +115,19 @@ fn Curve.point(self, share: F64) -> (F64, F64) {
   )
 }
 
+pub fn Curve.distance(self, point: (F64, F64)) -> F64 {
+  var least = F64.infinity()
+  for step in 0..1000 {
+    (x, y) = @point(F64(step) / 1000.0)
+    least = min(least, (point.0 - x).hypot(point.1 - y))
+  }
+
+  least
+}
+
 // Whether its ends and its middle are within a pixel of the other curve.
 pub fn Curve.runs_along(self, other: Curve) -> Bool {
-  [0.0, 0.5, 1.0].all(share => {
-    (x, y) = @point(share)
-    List
-      .filled_by(1000, step => other.point(F64(step) / 1000.0))
-      .any(point => (point.0 - x).hypot(point.1 - y) < 1.0)
-  })
+  [0.0, 0.5, 1.0].all(share => other.distance(@point(share)) < 1.0)
 }
 
 pub data Stroke { curve: Curve, color: Text, is_dashed: Bool }
@@ -135,6 +140,7 @@ pub data Frame {
   lifted: List<(Size, u8)> = [],
   trails: List<Trail>,
   names: List<Text>,
+  centers: List<(F64, F64)>,
   banner: List<Text>,
   curtain: List<Text>,
   is_board_hidden: Bool,
@@ -163,6 +169,7 @@ fn frame(screen: Element) -> Frame {
     resting: List.filled(circles.size, u8('.')),
     trails: screen.layer("trails").children.map(group => spaces.trail(group)),
     names: screen.layer("board").words(),
+    centers: spaces.centers,
     banner: screen.layer("snapshots").words(),
     curtain: screen.layer("cuts").words(),
     is_board_hidden: is_board_hidden(screen),
