@@ -4,7 +4,7 @@ import ./model
 import ./record
 import ./replay { Cut, Explanation }
 import ./search { Limits }
-import ./viewer { Frame, Trail }
+import ./viewer { Curve, Frame, Trail }
 
 // Watches the whole SVG, which has to show each snapshot in turn, with its gap between them.
 fn check_picture(inferred: Replay) {
@@ -110,6 +110,10 @@ fn check_move(frames: [Frame], before: [Symbol], move: Move) {
       if traveled.last() != (curve.from, curve.to) { traveled.push((curve.from, curve.to)) }
       expect symbol == move.symbol and frame.moving.size == 1
       expect frame.trails[frame.trails.size - 1].strokes[traveled.size - 1].curve.runs_along(curve)
+      expect curve.stays_within(frame.board)
+      if move.hops[traveled.size - 1].over is some(over) {
+        check_passing(curve, over, frame.centers)
+      }
     }
 
     for (space, symbol) in frame.lifted {
@@ -125,6 +129,15 @@ fn check_move(frames: [Frame], before: [Symbol], move: Move) {
 
   expect traveled == legs(move)
   expect lifted == move.hops.filter_map(hop => hop.capture.map(each => (each.space, each.symbol)))
+}
+
+// A jump comes nearer to the space that it passes than halfway from there to any other.
+fn check_passing(curve: Curve, over: Size, centers: [(F64, F64)]) {
+  (x, y) = centers[over]
+  miss = curve.distance((x, y))
+  for space, other in centers {
+    if space != over { expect miss < (other.0 - x).hypot(other.1 - y) / 2.0 }
+  }
 }
 
 test "the SVG of a random playtest shows its snapshots, moves and cuts, and nothing else" (
@@ -175,4 +188,14 @@ test "a jump round a ring passes the piece that it takes, and not one inside the
   }) else panic("two names")
 
   expect to_frog < to_heron
+}
+
+test "so does a jump along a line of any shape, which stays on the board" {
+  (x, y) = (each(-9, -1, 1, 4, 8, 10, 20), each(-20, -5, -1, 0, 1, 5, 20))
+  board = "space a 0 0\nspace b {x} {y}\nspace c 9 0\nline a b c\n"
+  shots = "snapshot\n A at a b\nsnapshot\n A at b c"
+  playtest = record.parse("{board}side A red\npiece A ant of A\n jump\n{shots}")
+  inferred = replay.infer(playtest, Limits { turns: 1, effort: 1000 })
+  expect inferred.gaps is [:explained(_)]
+  check_picture(inferred)
 }

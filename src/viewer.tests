@@ -125,6 +125,13 @@ pub fn Curve.distance(self, point: (F64, F64)) -> F64 {
   least
 }
 
+// The box is its x, y, width and height.
+pub fn Curve.stays_within(self, box: [F64]) -> Bool {
+  List.filled_by(100, step => @point(F64(step) / 100.0)).all(((x, y)) => {
+    box[0] <= x <= box[0] + box[2] and box[1] <= y <= box[1] + box[3]
+  })
+}
+
 // Whether its ends and its middle are within a pixel of the other curve.
 pub fn Curve.runs_along(self, other: Curve) -> Bool {
   [0.0, 0.5, 1.0].all(share => other.distance(@point(share)) < 1.0)
@@ -139,6 +146,7 @@ pub data Frame {
   moving: List<(u8, Curve)> = [],
   lifted: List<(Size, u8)> = [],
   trails: List<Trail>,
+  board: List<F64>,
   names: List<Text>,
   centers: List<(F64, F64)>,
   banner: List<Text>,
@@ -165,9 +173,11 @@ fn frame(screen: Element) -> Frame {
   circles = screen.layer("board").all().filter(each => each.tag == "circle")
   spaces = Spaces { centers: circles.map(each => (each.numbers("cx")[0], each.numbers("cy")[0])) }
   panels = screen.children.filter(each => each.tag == "g" and each.get("id") == "")
+  wood = screen.layer("board").find("rect") else panic("there's no board")
   var seen = Frame {
     resting: List.filled(circles.size, u8('.')),
     trails: screen.layer("trails").children.map(group => spaces.trail(group)),
+    board: ["x", "y", "width", "height"].map(name => wood.numbers(name)[0]),
     names: screen.layer("board").words(),
     centers: spaces.centers,
     banner: screen.layer("snapshots").words(),
