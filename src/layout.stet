@@ -20,14 +20,13 @@ pub fn square(style: Str) -> Text {
 pub data Layout { points: List<Point>, radius: F64 }
 
 pub fn Layout.new(board: Board) -> Layout {
-  (middle_x, width) = extent(board.spaces.map(place => F64(place.x)))
-  (middle_y, height) = extent(board.spaces.map(place => F64(place.y)))
+  places = board.spaces.map(place => Point { x: F64(place.x), y: F64(place.y) })
+  reach = places + swings(board, places)
+  (middle_x, width) = extent(reach.map(point => point.x))
+  (middle_y, height) = extent(reach.map(point => point.y))
   scale = (side - 2.0 * margin) / max(max(width, height), 1.0)
-  points = board.spaces.map(place => {
-    Point {
-      x: center.x + (F64(place.x) - middle_x) * scale,
-      y: center.y - (F64(place.y) - middle_y) * scale,
-    }
+  points = places.map(place => {
+    Point { x: center.x + (place.x - middle_x) * scale, y: center.y - (place.y - middle_y) * scale }
   })
 
   var radius = largest_piece
@@ -36,6 +35,19 @@ pub fn Layout.new(board: Board) -> Layout {
   }
 
   Layout { points, radius }
+}
+
+// Returns points along every jump, since one round a bend swings wide of its spaces.
+fn swings(board: Board, places: [Point]) -> List<Point> {
+  var points = List<Point>()
+  for from, exits in board.exits {
+    for jump in exits.jumps {
+      arc = Arc.through(places[from], places[jump.over], places[jump.to])
+      for step in 1..16 { points.push(arc.point(F64(step) / 16.0)) }
+    }
+  }
+
+  points
 }
 
 // Returns the middle of the values, and how far they spread.
@@ -48,24 +60,52 @@ fn extent(values: [F64]) -> (F64, F64) {
 // A quadratic Bézier curve.
 pub data Arc { from: Point, control: Point, to: Point }
 
+// Sharing the curve between its two legs by their square roots keeps it close to both.
+fn Arc.through(from: Point, over: Point, to: Point) -> Arc {
+  (before, after) = (from.distance(over).sqrt(), over.distance(to).sqrt())
+  share = before / (before + after)
+  (early, late) = ((1.0 - share).powi(2), share.powi(2))
+
+  // The curve is then between this point of the chord and the control point.
+  base = from.toward(to, late / (early + late))
+  Arc { from, control: base.toward(over, 1.0 / (1.0 - early - late)), to }
+}
+
 // Every hop bends to its own left, so that a trail back doesn't hide the trail out. A jump bends
 // enough to clear the piece that it passes.
 pub fn Layout.arc(self, from: Space, hop: Hop) -> Arc {
   (start, end) = (@points[from], @points[hop.to])
   bend = @radius * (if hop.over is none { 0.7 } else { 2.7 }) / start.distance(end)
-  middle = start.toward(end, 0.5)
+  middle = if hop.over is some(over) {
+    Arc.through(start, @points[over], end).control
+  } else {
+    start.toward(end, 0.5)
+  }
+
   control = Point { x: middle.x + (end.y - start.y) * bend, y: middle.y - (end.x - start.x) * bend }
   Arc { from: start, control, to: end }
 }
 
 pub fn Arc.path(self) -> Text { "M{@from}Q{@control} {@to}" }
 
-// Cuts about these lengths off the two ends.
+// Cuts off what's within these distances of the two ends.
 pub fn Arc.trimmed(self, at_start: F64, at_end: F64) -> Arc {
-  length = 2.0 * @from.distance(@control)
-  (first, last) = (at_start / length, 1.0 - at_end / length)
+  back = Arc { from: @to, control: @control, to: @from }
+  (first, last) = (@share_to_leave(at_start), 1.0 - back.share_to_leave(at_end))
   Arc { from: @blend(first, first), control: @blend(first, last), to: @blend(last, last) }
 }
+
+// Returns how much of the curve it takes to get this far from its start.
+fn Arc.share_to_leave(self, distance: F64) -> F64 {
+  for step in 0..=1000 {
+    share = F64(step) / 1000.0
+    if @point(share).distance(@from) >= distance { return share }
+  }
+
+  panic("spaces are farther apart than a trail is trimmed")
+}
+
+fn Arc.point(self, share: F64) -> Point { @blend(share, share) }
 
 // With two equal shares, this is a point on the curve. With two different ones, it's the control
 // point of the part between them.
