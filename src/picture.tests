@@ -199,3 +199,15 @@ test "so does a jump along a line of any shape, which stays on the board" {
   expect inferred.gaps is [:explained(_)]
   check_picture(inferred)
 }
+
+test "a guess that follows a certain move's path has a trail of its own" {
+  board = "board\n o-o-o-o\n   | |\n   o-o\nside A black\n"
+  pieces = "piece B bee of A\n step right\npiece A ant of A\n step right down\n"
+  playtest = record.parse("{board}{pieces}snapshot\n AB..\n ..\nsnapshot\n ...B\n .A")
+  frames = viewer.watch(draw(replay.infer(playtest, Limits { turns: 5, effort: 1000 })))
+  strokes = frames[frames.size - 1].trails.flat_map(trail => trail.strokes)
+  [bee, ant] = strokes.filter(each => each.curve is Curve { from: 1, to: 2, .. })
+    else panic("both go from b2 to c2")
+  expect ant.is_dashed and not bee.is_dashed
+  expect not ant.lies_on(bee)
+}

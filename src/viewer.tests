@@ -137,7 +137,13 @@ pub fn Curve.runs_along(self, other: Curve) -> Bool {
   [0.0, 0.5, 1.0].all(share => other.distance(@point(share)) < 1.0)
 }
 
-pub data Stroke { curve: Curve, color: Text, is_dashed: Bool }
+pub data Stroke { curve: Curve, color: Text, width: F64, is_dashed: Bool }
+
+// Whether no part of it stands clear of the other.
+pub fn Stroke.lies_on(self, other: Stroke) -> Bool {
+  [0.0, 0.25, 0.5, 0.75, 1.0].all(share => other.curve.distance(@curve.point(share)) < @width)
+}
+
 pub data Trail { strokes: List<Stroke>, is_faint: Bool }
 
 // `resting` has a dot for an empty space, and `lifted` has spaces with their pieces.
@@ -239,6 +245,7 @@ fn Spaces.trail(self, group: Element) -> Trail {
     Stroke {
       curve: Curve { from: @nearest(points), to: @nearest(points[4..]), points },
       color: path.get("stroke"),
+      width: path.numbers("stroke-width")[0],
       is_dashed: path.is_dashed() == true,
     }
   })
