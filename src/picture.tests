@@ -24,6 +24,7 @@ fn check_picture(inferred: Replay) {
       expect frame.trails.all(trail => trail.is_faint)
       played = if inferred.gaps.get(index - 1) is some(:explained(each)) { each.turns } else { [] }
       check_trails(game, frame.trails, played)
+      check_dashes_show(frame.trails)
     }
   }
 
@@ -85,6 +86,15 @@ fn check_trails(game: Game, trails: [Trail], turns: [Turn]) {
     for stroke in trails[at].strokes {
       expect stroke.is_dashed == (turn.certainty == :guess)
       expect stroke.color == game.sides[game.piece(turn.move.symbol).side].color.trail
+    }
+  }
+}
+
+fn check_dashes_show(trails: [Trail]) {
+  strokes = trails.flat_map(trail => trail.strokes)
+  for stroke in strokes {
+    if stroke.is_dashed {
+      expect strokes.all(other => other.is_dashed or not stroke.lies_on(other))
     }
   }
 }
@@ -210,4 +220,25 @@ test "a guess that follows a certain move's path has a trail of its own" {
     else panic("both go from b2 to c2")
   expect ant.is_dashed and not bee.is_dashed
   expect not ant.lies_on(bee)
+}
+
+test "so does a step or a jump, whether it goes with the certain move or against it" {
+  rows = ["o-o-o-o-o-o-o", "    |   |", "    o   o", "    |   |", "    o-o-o"]
+  (rule, posts) = each(("step", ""), ("jump", "b3 d3 f3 c2 e2 d1"))
+  (way, from, to) = each(("right", "c3", "g3"), ("left", "g3", "c3"))
+  playtest = record.parse(
+    [
+      "board\n {rows.join("\n ")}",
+      "side A black\npiece P post of A",
+      "piece B bee of A\n {rule} {way}",
+      "piece A ant of A\n {rule} right down",
+      "snapshot\n A at a3\n B at {from}\n P at {posts}",
+      "snapshot\n A at e1\n B at {to}\n P at {posts}",
+    ].join("\n")
+  )
+
+  inferred = replay.infer(playtest, Limits { turns: 10, effort: 100_000 })
+  expect inferred.gaps is [:explained(gap)]
+    and gap.turns.any(turn => turn.certainty == :guess and turn.move.to() == 4)
+  check_picture(inferred)
 }
