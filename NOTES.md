@@ -32,7 +32,7 @@
 - Two equal snapshots take no turns, unless the turn order needs some.
 - Any slant counts as a diagonal, and a jump's direction is from where it starts to where it lands.
 - A hop is drawn as an arc from where it starts to where it lands. A jump's arc goes by the piece
-  that it jumps, even on a bent line or a ring.
+  that it jumps, even on a bent line or a ring. A guess's arc bends more than a certain move's.
 - To place a `space` beside a drawing: a drawn space's X is its column in the file, counting from 0.
   Its Y is 0 on the drawing's first line, and one less on each later one that isn't blank or a comment.
 - The lines in a drawn snapshot are ignored, and each row's spaces are read from left to right.

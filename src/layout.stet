@@ -1,5 +1,6 @@
 // Works out where the board's spaces, and the paths between them, go in the picture.
 import ./board { Board, Space }
+import ./certainty { Certainty }
 import ./game { Hop }
 import ./svg { Point }
 
@@ -72,10 +73,13 @@ fn Arc.through(from: Point, over: Point, to: Point) -> Arc {
 }
 
 // Every hop bends to its own left, so that a trail back doesn't hide the trail out. A jump bends
-// enough to clear the piece that it passes.
-pub fn Layout.arc(self, from: Space, hop: Hop) -> Arc {
+// enough to clear the piece that it passes. A guess bends more, so that no solid trail fills in its
+// dashes.
+pub fn Layout.arc(self, from: Space, hop: Hop, certainty: Certainty) -> Arc {
   (start, end) = (@points[from], @points[hop.to])
-  bend = @radius * (if hop.over is none { 0.7 } else { 2.7 }) / start.distance(end)
+  radii =
+    (if hop.over is none { 0.45 } else { 2.5 }) + (if certainty == :guess { 0.6 } else { 0.0 })
+  bend = @radius * radii / start.distance(end)
   middle = if hop.over is some(over) {
     Arc.through(start, @points[over], end).control
   } else {

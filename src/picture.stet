@@ -114,9 +114,8 @@ fn Painter.trail(self, turn: Turn) -> Text {
     "{svg.trail_stroke(color.trail, radius / 6.0, turn.certainty)} marker-end='url(#arrow-{color})'"
   var paths = "", from = turn.move.from
   for hop in turn.move.hops {
-    paths.add(
-      "<path d='{@layout.arc(from, hop).trimmed(radius * 0.6, radius * 1.35).path()}' {style}/>"
-    )
+    arc = @layout.arc(from, hop, turn.certainty)
+    paths.add("<path d='{arc.trimmed(radius * 0.6, radius * 1.35).path()}' {style}/>")
     from = hop.to
   }
 
@@ -126,7 +125,7 @@ fn Painter.trail(self, turn: Turn) -> Text {
 fn Painter.pieces(self) -> Text {
   in_layers = @film.sprites.sorted_by(sprite => match sprite.action {
     :rest(_) => 0
-    :travel(_, _) => 1
+    :travel(_, _, _) => 1
     :lift(_) => 2
   })
 
@@ -139,9 +138,9 @@ fn Painter.sprite(self, sprite: Sprite) -> Text {
   grow = "<animateTransform attributeName='transform' type='scale' {timing}"
   match sprite.action {
     :rest(space) => "<g transform='translate({@layout.points[space]})'>{piece}</g>"
-    :travel(from, hop) => {
-      motion =
-        "<animateMotion path='{@layout.arc(from, hop).path()}' keyPoints='0;1' {ease} {timing}/>"
+    :travel(from, hop, certainty) => {
+      path = @layout.arc(from, hop, certainty).path()
+      motion = "<animateMotion path='{path}' keyPoints='0;1' {ease} {timing}/>"
       "<g>{motion}<g>{grow} values='1;{if hop.over is none { 1.08 } else { 1.3 }};1'/>{piece}</g></g>"
     }
     :lift(space) => {

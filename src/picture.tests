@@ -226,17 +226,15 @@ test "so does a step or a jump, whether it goes with the certain move or against
   rows = ["o-o-o-o-o-o-o", "    |   |", "    o   o", "    |   |", "    o-o-o"]
   (rule, posts) = each(("step", ""), ("jump", "b3 d3 f3 c2 e2 d1"))
   (way, from, to) = each(("right", "c3", "g3"), ("left", "g3", "c3"))
-  playtest = record.parse(
-    [
-      "board\n {rows.join("\n ")}",
-      "side A black\npiece P post of A",
-      "piece B bee of A\n {rule} {way}",
-      "piece A ant of A\n {rule} right down",
-      "snapshot\n A at a3\n B at {from}\n P at {posts}",
-      "snapshot\n A at e1\n B at {to}\n P at {posts}",
-    ].join("\n")
-  )
+  var pieces: List<Text> = ["B bee of A\n {rule} {way}", "A ant of A\n {rule} right down"]
 
+  // The piece that's listed first is moved first, and the bee mustn't block the ant's way right.
+  if way == "left" { pieces.reverse() }
+  board = "board\n {rows.join("\n ")}\n"
+  side = "side A black\npiece P post of A\npiece {pieces.join("\npiece ")}\n"
+  before = "snapshot\n A at a3\n B at {from}\n P at {posts}\n"
+  after = "snapshot\n A at e1\n B at {to}\n P at {posts}\n"
+  playtest = record.parse(board + side + before + after)
   inferred = replay.infer(playtest, Limits { turns: 10, effort: 100_000 })
   expect inferred.gaps is [:explained(gap)]
     and gap.turns.any(turn => turn.certainty == :guess and turn.move.to() == 4)

@@ -1,5 +1,6 @@
 // Decides when everything in a replay is on screen. Times are in milliseconds from its start.
 import ./board { Space }
+import ./certainty { Certainty }
 import ./game { Hop, Move, Symbol, empty }
 import ./replay { Replay }
 
@@ -17,7 +18,7 @@ pub data Span { from: Int, until: Int }
 
 pub fn Span.length(self) -> Int { @until - @from }
 
-pub type Action = rest(Space) | travel(from: Space, hop: Hop) | lift(Space)
+pub type Action = rest(Space) | travel(from: Space, hop: Hop, certainty: Certainty) | lift(Space)
 
 // A piece is drawn as a series of sprites, one for each thing that it does. That lets a moving
 // piece be painted above all the resting ones.
@@ -44,7 +45,7 @@ pub fn Storyboard.new(replay: Replay) -> Storyboard {
     var turns = List<Span>()
     match gap {
       :explained(explanation) => {
-        for turn in explanation.turns { turns.push(stage.play(turn.move)) }
+        for turn in explanation.turns { turns.push(stage.play(turn.move, turn.certainty)) }
         if turns.is_empty() { stage.now += unchanged_time }
       }
       :cut(_) => {
@@ -98,14 +99,14 @@ fn Stage.pick_up(edit self, space: Space, until: Int) {
   })
 }
 
-fn Stage.play(edit self, move: Move) -> Span {
+fn Stage.play(edit self, move: Move, certainty: Certainty) -> Span {
   from = @now
   @now += trail_time
   @pick_up(move.from, @now)
   var at = move.from, lifted_by = from
   for hop in move.hops {
     span = @wait(hop_time)
-    @sprites.push(Sprite { symbol: move.symbol, action: :travel(at, hop), span })
+    @sprites.push(Sprite { symbol: move.symbol, action: :travel(at, hop, certainty), span })
     if hop.capture is some(capture) {
       hit = span.from + hop_time * 2 / 3
       lifted_by = hit + lift_time

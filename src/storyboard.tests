@@ -37,8 +37,12 @@ test "the pieces stand exactly as in each snapshot, and as each move leaves them
       expect still_frame(film, spaces, span.until) == position
 
       during = film.sprites.filter(sprite => span.from <= sprite.span.from < span.until)
-      expect during.filter_map(sprite => if sprite.action is :travel(_, hop) { hop } else { none })
-        == turn.move.hops
+      expect during.filter_map(sprite => if sprite.action is :travel(_, hop, _) {
+        hop
+      } else {
+        none
+      }) == turn.move.hops
+
       expect during.filter_map(sprite => if sprite.action is :lift(space) {
         (space, sprite.symbol)
       } else {
