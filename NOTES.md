@@ -6,6 +6,15 @@
 - **What is "shortest" if she didn't write down whose turn it was?** Explaining each gap alone could
   have one side move twice across a snapshot. So each stretch between cuts is explained as a whole,
   in the fewest turns overall. One gap may then take longer than it would alone.
+- **May a move beside a cut be certain?** We say yes, since a cut may be a slip or another game. But
+  higher limits may explain the cut, change the turn order beside it, and so replace a certain move.
+  The alternative is to call such a move a guess, unless `next` settles whose turn it was.
+- **Should a `space` be placed from the drawing's own left edge?** We count from the file's margin, so
+  indenting a drawing further moves it, and can turn `up` into `up-left`. Counting from its edge would
+  end that, but would move the spaces in records that are already written.
+- **How large a game must it handle?** We assume tens of pieces. `--effort` bounds the moves tried in
+  a gap, and not the time for each or the memory of all the gaps. Bounding those would cut more gaps,
+  or search each one twice.
 - **Which rules are "simple"?** Steps, jumps and chains of jumps, with or without a capture. Pieces
   aren't promoted, dropped onto the board or slid any distance, and nobody passes.
 
@@ -13,7 +22,8 @@
 1. Every move that I'm shown is legal by my rules, and the sides take turns, across snapshots too.
 2. The replay passes exactly through every snapshot, in the order that I wrote them.
 3. A move is marked certain only if all shortest explanations share it. Any other is drawn dashed.
-4. If a gap can be explained within the search's limits, I'm shown a shortest explanation.
+4. If a gap can be explained within the search's limits and in turn, it isn't cut. Between cuts I'm
+   shown a shortest explanation, or told that the limits leave other ways open.
 5. A gap with no explanation is a cut whose label says why. No moves are made up to cross it.
 6. A mistake in my file is reported with its line, and never read as some other game.
 7. Saving a replay never overwrites my record, however I passed it in.
@@ -24,7 +34,6 @@
 - If an explanation beyond `--turns` or `--effort` could be as short overall as the one shown, the
   moves that it might replace are all guesses. The caption of each gap that it might change says
   that the limits leave other ways open, and gives no count.
-- Higher limits may explain a cut, which can change the turn order on each side of it.
 - Two moves are the same only if the same kind of piece takes the same path and captures the same
   kinds. Pieces of one kind aren't told apart.
 - A move that's shown twice in a gap is certain only as many times as every explanation has it.

@@ -20,11 +20,11 @@ between, and draws them as an animated SVG that plays in a browser.
 | `-o FILE` | Save to a file, and don't print. |
 | `--list` | List the moves as text, in place of the SVG. |
 | `--turns N` | The most turns between two snapshots, counting every side's. It's 10 by default, and at most 1,000. |
-| `--effort N` | About how many steps and jumps to try in each gap. A hard gap that uses up the default of 5000000 takes a few seconds, and up to a few hundred MB. |
+| `--effort N` | About how many steps and jumps to try in each gap. A hard gap that uses up the default of 5000000 takes a few seconds, and up to a few hundred MB. It takes longer with hundreds of pieces, and the memory of gaps with very many explanations adds up. |
 
 Name the record `-` to read standard input. The exit code is 0 for a replay, even one with cuts, 1
-for a mistake in the record, 2 for a wrong option or a file that can't be read, and 3 if the output
-can't be written.
+for a mistake in the record, 2 for a wrong option, a file that can't be read or an output that would
+overwrite the record, and 3 if the output can't be written.
 
 ## Writing a record
 
@@ -91,7 +91,7 @@ the search and make more moves certain.
 ## How sure is it?
 
 **Proved,** for any board, rules, snapshots and limits. Here an explanation covers a whole stretch of
-snapshots between cuts.
+snapshots between cuts. So if higher limits explain a cut, even certain moves beside it may change.
 - Every move is legal, the sides take turns, and the moves pass exactly through each snapshot.
 - No move is marked certain unless every shortest explanation plays it in that gap, even one beyond
   the search's limits. If its order isn't guessed, they all play it at that turn. If it's marked
@@ -117,8 +117,13 @@ stop with no replay.
   boards have diagonals, missing spaces and links, rings and bent lines. This covers each space's
   neighbors and jumps, the legal moves, the referee, the count of explanations, that moves aren't
   called guesses needlessly, and that a gap is cut only when it has to be, with the true reason.
+- The captions, on every record of three snapshots of a tiny game. If it has no cut, higher limits
+  change no gap's number of turns or explanations, unless its caption says that other ways are open.
 - The SVG, read back at each moment that an animation begins or ends: where pieces rest, travel and
   are lifted, where each trail runs and whether it's dashed, and when each trail, cut, snapshot and
-  move's caption is on screen. The tests read it themselves, and don't run a browser.
+  move's caption is on screen. Each jump passes its piece, and no dashed trail lies on a solid one.
+  The tests read it themselves, and don't run a browser.
 - Reading records, against a second reader, with slips of one character, word or line. Each such text
   is refused at a line that's wrong, or read as just what it says.
+- Saving, with the record given by name, by a link, by redirection or through a pipe. `-o` never
+  replaces it.
