@@ -155,3 +155,74 @@ test "the captions name each snapshot and move, and nothing in a name becomes ma
     expect escaped.contains("&lt;script&gt;") and not escaped.contains("<script")
   })
 }
+
+fn indented(blanks: Size, rows: [Str]) -> Text {
+  rows.map(row => "{" ".repeat(blanks)}{row}\n").join("")
+}
+
+// Lists how a lone ant gets from one snapshot to another. `board` is what follows that heading.
+fn list_walk(board: Str, rule: Str, start: Str, end: Str) -> CommandResult {
+  ant = "side Red red\npiece A ant of Red\n  {rule}\n"
+  shots = "snapshot Start\n  {start}\nsnapshot End\n  {end}\n"
+  run_command("- --list", input: "board\n{board}\n{ant}{shots}")
+}
+
+fn listed(lines: [Str]) -> CommandResult {
+  CommandResult { stdout: "Playtest replay\n\nStart → End\n{indented(2, lines)}" }
+}
+
+test "a space at the end of a row stays there when the drawing is indented" with scenarios {
+  with_tool(() => {
+    board = "{indented(each(2, 8), ["o-o-o"])}space gate 7 0\nline a1 b1 c1 gate"
+    expect list_walk(board, "step", ". . A .", ". . . A")
+      == listed(["1 turn, the only shortest explanation.", "1. Red: ant c1 → gate (certain)"])
+  })
+}
+
+const two_rows = ["o-o-o", "| | |", "o-o-o"]
+
+test "a space is straight up from the drawn one that has the same X" with scenarios {
+  with_tool(() => {
+    board = "{indented(each(2, 7), two_rows)}line b1 b2 home\n"
+    expect list_walk("{board}space home 2 4", "step up", "A at b1", "A at home") == listed([
+      "2 turns, the only shortest explanation.",
+      "1. Red: ant b1 → b2 (certain)",
+      "2. Red: ant b2 → home (certain)",
+    ])
+    expect list_walk("{board}space home 4 4", "step up", "A at b1", "A at home")
+      == listed(["CUT. No explanation within 10 turns."])
+  })
+}
+
+test "0 0 is a drawing's bottom left corner, even if that has no space" with scenarios {
+  with_tool(() => {
+    cross = indented(3, ["  o", "  |", "o-o-o", "  |", "  o"])
+    board = "{cross}space den 0 0\nspace nest -2 2\nline b1 den a2 nest"
+    expect list_walk(board, "step left up", "A at den", "A at nest") == listed([
+      "2 turns, the only shortest explanation.",
+      "1. Red: ant den → a2 (certain)",
+      "2. Red: ant a2 → nest (certain)",
+    ])
+  })
+}
+
+test "Y counts a drawing's lines, but not blank ones or comments" with scenarios {
+  with_tool(() => {
+    banks = "    o---o\n    |   |\n# the river\n\n    |   |\n    o---o\n"
+    board = "{banks}space ford 4 -1\nspace home 7 3\nline ford b1 b2 home"
+    expect list_walk(board, "step up right", "A at ford", "A at home") == listed([
+      "3 turns, the only shortest explanation.",
+      "1. Red: ant ford → b1 (certain)",
+      "2. Red: ant b1 → b2 (certain)",
+      "3. Red: ant b2 → home (certain)",
+    ])
+  })
+}
+
+test "a space on the spot of a drawn one is a mistake, which names that one" with scenarios {
+  with_tool(() => {
+    board = "{indented(4, two_rows)}space home 4 2\nline b2 home"
+    expect list_walk(board, "step", "A at b2", "A at home")
+      == failed(1, "line 5: the space c2 is already at that spot")
+  })
+}
