@@ -1,5 +1,7 @@
 // These tests run the real main on a simulated machine.
+import random
 import server/scenarios { CommandResult, read_file, run_command }
+import ./sketch { random_sketch }
 
 const chase = """
   title Chase
@@ -224,5 +226,23 @@ test "a space on the spot of a drawn one is a mistake, which names that one" wit
     board = "{indented(4, two_rows)}space home 4 2\nline b2 home"
     expect list_walk(board, "step", "A at b2", "A at home")
       == failed(1, "line 5: the space c2 is already at that spot")
+  })
+}
+
+test "however far a drawing is indented, the list and the SVG are the same" (seed: u32, blanks: u8)
+    with scenarios {
+  with_tool(() => {
+    var rng = random.new(seed)
+    sketch = random_sketch(edit rng)
+    var game = "side Red red\npiece A ant of Red\n  step straight\n"
+    for place in rng.sample(sketch.places, 3) { game.add("snapshot\n  A at {place.name}\n") }
+
+    // In a sketch's text, only the drawing is indented.
+    moved = sketch.text.replace("\n ", "\n {" ".repeat(blanks)}")
+    for command in ["- --list", "-"] {
+      replayed = run_command(command, input: sketch.text + game)
+      expect run_command(command, input: moved + game) == replayed
+      expect replayed.exit_code == 0
+    }
   })
 }

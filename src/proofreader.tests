@@ -138,7 +138,8 @@ fn Reader.drawing(edit self, rows: [Row]) {
     column = Set.of(spaces.map(each => each.0)).count(each => each < x)
     name = "{Char(u8('a' + column))}{Set.of(spaces.map(each => each.1)).count(each => each <= y)}"
     names[(x, y)] = name
-    @space(rows[-y].number, Spot { name, x, y })
+    left = spaces.map(each => each.0).min() else panic("this is one of them")
+    @space(rows[-y].number, Spot { name, x: x - left, y: rows[-y + 1..].size })
   }
 
   for spot, mark in marks {

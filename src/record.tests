@@ -144,7 +144,7 @@ const every_feature = """
     |*|
     o-o
   # The den is on a ring.
-  space den 9 -2
+  space den 7 0
   line den c2 b1 den
   side Amber orange
   side Blue blue

@@ -43,7 +43,11 @@ pub fn Sketch.heading(self, from: Size, to: Size) -> Direction {
 // lines, or a drawing with some of those added.
 pub fn random_sketch(edit rng: Rng) -> Sketch {
   shape = rng.below(5)
-  var sketch = if shape == 4 { Sketch {} } else { random_grid(edit rng, shape == 0).sketch() }
+  var sketch = Sketch {}
+  if shape != 4 {
+    sketch = random_grid(edit rng, shape == 0).sketch(rng.between(1, 9))
+  }
+
   if shape == 3 { sketch.scatter(edit rng, rng.below(3)) }
   if shape == 4 { sketch.scatter(edit rng, rng.between(3, 9)) }
   sketch
@@ -75,22 +79,23 @@ fn random_grid(edit rng: Rng, is_plain: Bool) -> Canvas {
   canvas
 }
 
-fn Canvas.sketch(self) -> Sketch {
+fn Canvas.sketch(self, indent: Size) -> Sketch {
   var sketch = Sketch { text: "board\n" }, spots = List<(Int, Int)>()
   for row, marks in @rows {
-    sketch.text.add("  {marks.utf8_lossy()}\n")
+    sketch.text.add("{" ".repeat(indent)}{marks.utf8_lossy()}\n")
     for column, mark in marks {
       if mark == 'o' { spots.push((row, column)) }
     }
   }
 
   (rows, columns) = (Set.of(spots.map(spot => spot.0)), Set.of(spots.map(spot => spot.1)))
+  left = columns.keys().min() else panic("a grid has spaces")
   for from, (row, column) in spots {
     letter = Char(u8('a' + columns.count(each => each < column)))
     sketch.places.push(Place {
       name: "{letter}{rows.count(each => each >= row)}",
-      x: Coordinate(2 + column),
-      y: Coordinate(-@rows[..row].count(marks => not marks.trim().is_empty())),
+      x: Coordinate(column - left),
+      y: Coordinate(@rows[row + 1..].count(marks => not marks.trim().is_empty())),
     })
 
     // Lines of up to three spaces, which overlap, allow the same hops as one long line does.
@@ -110,11 +115,14 @@ fn Canvas.sketch(self) -> Sketch {
   sketch
 }
 
-// Adds spaces, and then lines and rings that go through any of the spaces in any order.
+// Adds spaces in and around any drawing, and then lines and rings that go through any of the spaces
+// in any order.
 fn Sketch.scatter(edit self, edit rng: Rng, count: Size) {
   wanted = @places.size + count
+  right = @places.map(place => place.x).max() else 0
+  top = @places.map(place => place.y).max() else 0
   while @places.size < wanted {
-    (x, y) = (Coordinate(rng.between(0, 4)), Coordinate(rng.between(-2, 1)))
+    (x, y) = (Coordinate(rng.between(-2, right + 2)), Coordinate(rng.between(-2, top + 1)))
     if @places.any(place => place.x == x and place.y == y) { continue }
     @text.add("space s{@places.size} {x} {y}\n")
     @places.push(Place { name: "s{@places.size}", x, y })
