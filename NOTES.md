@@ -9,9 +9,6 @@
 - **May a move beside a cut be certain?** We say yes, since a cut may be a slip or another game. But
   higher limits may explain the cut, change the turn order beside it, and so replace a certain move.
   The alternative is to call such a move a guess, unless `next` settles whose turn it was.
-- **Should a `space` be placed from the drawing's own left edge?** We count from the file's margin, so
-  indenting a drawing further moves it, and can turn `up` into `up-left`. Counting from its edge would
-  end that, but would move the spaces in records that are already written.
 - **How large a game must it handle?** We assume tens of pieces. `--effort` bounds the moves tried in
   a gap, and not the time for each or the memory of all the gaps. Bounding those would cut more gaps,
   or search each one twice.
@@ -27,6 +24,7 @@
 5. A gap with no explanation is a cut whose label says why. No moves are made up to cross it.
 6. A mistake in my file is reported with its line, and never read as some other game.
 7. Saving a replay never overwrites my record, however I passed it in.
+8. However many blanks I indent my whole drawing by, I get the same list and the same SVG.
 
 ## Other rules
 - If a gap's explanations can't follow on from the turn order of the gaps before it, that later gap
@@ -42,8 +40,6 @@
 - Any slant counts as a diagonal, and a jump's direction is from where it starts to where it lands.
 - A hop is drawn as an arc from where it starts to where it lands. A jump's arc goes by the piece
   that it jumps, even on a bent line or a ring. A guess's arc bends more than a certain move's.
-- To place a `space` beside a drawing: a drawn space's X is its column in the file, counting from 0.
-  Its Y is 0 on the drawing's first line, and one less on each later one that isn't blank or a comment.
 - The lines in a drawn snapshot are ignored, and each row's spaces are read from left to right.
 - All the words after `snapshot` are its label. It's a mistake for it to end like `next Fox` or
   `G at c1`, with the game's own names, unless the lines below say the same.

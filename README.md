@@ -62,6 +62,24 @@ to add to a drawing, write `space NAME X Y`, with whole numbers and Y growing up
 spaces with `line NAME NAME ...`. A line that ends where it began is a ring. Pieces step to the next
 space on a line, and jump over it to the one after that on the same line.
 
+**Adding a space to a drawing.** `0 0` is the drawing's bottom left corner, however far it's
+indented: its leftmost column of spaces, on its last line. That's where a1 is, or would be. X grows
+by one for each character to the right, and Y by one for each line upward, leaving out blank lines
+and comments. Either may be negative. Here b1 is at `2 0` and a2 at `0 2`, so `home` is straight
+above b2, and `gate` is to the left of a1.
+
+    board
+      o-o-o
+      | | |
+      o-o-o
+    space home 2 4
+    space gate -2 0
+    line b1 b2 home
+    line gate a1 b1
+
+Directions, the picture and the rows of a drawn snapshot all go by these places, so this board has
+rows of one, three and four spaces. Two spaces can't be on one spot.
+
 **Sides** take turns in the order that they're listed. Each has a one-word name and a color: red,
 orange, yellow, green, blue, purple, black or white.
 
@@ -125,5 +143,7 @@ stop with no replay.
   The tests read it themselves, and don't run a browser.
 - Reading records, against a second reader, with slips of one character, word or line. Each such text
   is refused at a line that's wrong, or read as just what it says.
+- Indenting, on random boards with spaces added in and around a drawing. Each space is where it
+  should be, and indenting the drawing further changes neither the list nor the SVG.
 - Saving, with the record given by name, by a link, by redirection or through a pipe. `-o` never
   replaces it.

@@ -24,16 +24,20 @@ pub fn is_space_mark(mark: u8) -> Bool { mark is 'o' | '.' }
 
 pub fn is_line_mark(mark: u8) -> Bool { Axis.all.any(axis => axis.marks.has(mark)) }
 
-// The spaces are named as in chess, with a1 at the bottom left.
+// The spaces are named as in chess, with a1 at the bottom left. Their places count from that
+// corner, which is the leftmost column of spaces on the last line.
 pub fn read_board(lines: [Line]) -> Board {
   spaces = find_spaces(lines)
   columns = ranks(spaces.map((spot, _) => spot.column))
   rows = ranks(spaces.map((spot, _) => -spot.row))
+  left = columns.keys().min() else 0  // With no spaces, there's nothing to place.
+  bottom = lines.size - 1
   var board = Board.new()
   for spot, _ in spaces {
+    line = lines[spot.row]
     name = "{column_name(columns[spot.column])}{rows[-spot.row]}"
-    x = Coordinate.of(spot.column) else fail lines[spot.row].mistake("the drawing is too wide")
-    y = Coordinate.of(-spot.row) else fail lines[spot.row].mistake("the drawing is too tall")
+    x = Coordinate.of(spot.column - left) else fail line.mistake("the drawing is too wide")
+    y = Coordinate.of(bottom - spot.row) else fail line.mistake("the drawing is too tall")
     board.add_space(Place { name, x, y }) catch _ { panic("each spot has a name of its own") }
   }
 

@@ -67,3 +67,8 @@ test "each mistake is reported with its line" {
   expect mistake_in("  step\n  step up") == "line 6: this piece already has a rule for step"
   expect read_game([]) fails Mistake { line: none, message: "the board has no spaces" }
 }
+
+test "a board heading with nothing drawn leaves named spaces where they're written" {
+  game = read_game(outline.sections("board\nspace den 3 -1\nside A red\npiece A ant of A"))
+  expect game.board.spaces == [Place { name: "den", x: 3, y: -1 }]
+}
