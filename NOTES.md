@@ -1,19 +1,7 @@
 # Notes
 
 ## Open questions about the spec
-- **Do explanations share a move if they play it at different turns?** We say yes. The move must
-  have happened, so it's certain, and the replay adds that its place in the order is a guess.
-- **What is "shortest" if she didn't write down whose turn it was?** Explaining each gap alone could
-  have one side move twice across a snapshot. So each stretch between cuts is explained as a whole,
-  in the fewest turns overall. One gap may then take longer than it would alone.
-- **May a move beside a cut be certain?** We say yes, since a cut may be a slip or another game. But
-  higher limits may explain the cut, change the turn order beside it, and so replace a certain move.
-  The alternative is to call such a move a guess, unless `next` settles whose turn it was.
-- **How large a game must it handle?** We assume tens of pieces. `--effort` bounds the moves tried in
-  a gap, and not the time for each or the memory of all the gaps. Bounding those would cut more gaps,
-  or search each one twice.
-- **Which rules are "simple"?** Steps, jumps and chains of jumps, with or without a capture. Pieces
-  aren't promoted, dropped onto the board or slid any distance, and nobody passes.
+None.
 
 ## Rules that must always hold
 1. Every move that I'm shown is legal by my rules, and the sides take turns, across snapshots too.
@@ -27,6 +15,15 @@
 8. However many blanks I indent my whole drawing by, I get the same list and the same SVG.
 
 ## Other rules
+- A move that every shortest explanation plays in a gap, though at different turns, is "certain,
+  order guessed".
+- "Shortest" is over a whole stretch between cuts, so one gap may take longer than it would alone.
+- A move beside a cut may be certain, though higher limits may explain the cut and replace the move.
+  README.md has to warn of that.
+- It has to handle games with tens of pieces. `--effort` bounds the steps and jumps tried in a gap,
+  and not the time for each or the memory of all the gaps.
+- The spec's simple rules are steps, jumps and chains of jumps, with or without a capture. Pieces
+  aren't promoted, dropped onto the board or slid any distance, and nobody passes.
 - If a gap's explanations can't follow on from the turn order of the gaps before it, that later gap
   is the one that's cut. After a cut any side may move, unless the snapshot says who's next.
 - If an explanation beyond `--turns` or `--effort` could be as short overall as the one shown, the
