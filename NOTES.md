@@ -6,13 +6,16 @@ None.
 ## Rules that must always hold
 1. Every move that I'm shown is legal by my rules, and the sides take turns, across snapshots too.
 2. The replay passes exactly through every snapshot, in the order that I wrote them.
-3. A move is marked certain only if all shortest explanations share it. Any other is drawn dashed.
+3. A move is marked certain only if every shortest explanation that fits my notes has it. Any other
+   is drawn dashed.
 4. If a gap can be explained within the search's limits and in turn, it isn't cut. Between cuts I'm
    shown a shortest explanation, or told that the limits leave other ways open.
 5. A gap with no explanation is a cut whose label says why. No moves are made up to cross it.
 6. A mistake in my file is reported with its line, and never read as some other game.
 7. Saving a replay never overwrites my record, however I passed it in.
 8. However many blanks I indent my whole drawing by, I get the same list and the same SVG.
+9. Every gap that isn't cut takes a number of turns that I allowed, and shows every move that I
+   remembered, in my order.
 
 ## Other rules
 - A move that every shortest explanation plays in a gap, though at different turns, is "certain,
@@ -33,13 +36,21 @@ None.
   kinds. Pieces of one kind aren't told apart.
 - A move that's shown twice in a gap is certain only as many times as every explanation has it.
 - A side with no legal move, or no pieces left, ends the game.
-- Two equal snapshots take no turns, unless the turn order needs some.
+- Two equal snapshots take no turns, unless the turn order or the gap's notes need some.
+- A remembered move is judged like any other. So it's `(guess, remembered)` if the limits leave other
+  ways open, or if its path could have jumped or captured something else.
+- A gap with a `turns` note still says that other ways are open if its effort runs out, or if the
+  limits of another gap leave its turn order open.
+- If the effort runs out before a note is found not to fit, the cut says that the search gave up.
+- The numbers of a `turns` note are digits alone, with no sign. `turns 3 to 3` says the same as
+  `turns 3`.
 - Any slant counts as a diagonal, and a jump's direction is from where it starts to where it lands.
 - A hop is drawn as an arc from where it starts to where it lands. A jump's arc goes by the piece
   that it jumps, even on a bent line or a ring. A guess's arc bends more than a certain move's.
 - The lines in a drawn snapshot are ignored, and each row's spaces are read from left to right.
-- All the words after `snapshot` are its label. It's a mistake for it to end like `next Fox` or
-  `G at c1`, with the game's own names, unless the lines below say the same.
+- All the words after `snapshot` are its label. It's a mistake for it to end like `next Fox`,
+  `G at c1`, `turns 6` or `played G c3 c4`, with the game's own names, unless the lines below say the
+  same. It may end like a note that isn't well formed, such as `turns 2000`.
 - A line ends with LF or CR LF. Any other line break inside one is a mistake, even in a comment.
 - The replay loops. A viewer that can't animate shows the first snapshot.
 - `-o` refuses a file that holds just the same text as the record, even if it's a copy.
