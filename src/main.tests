@@ -246,3 +246,60 @@ test "however far a drawing is indented, the list and the SVG are the same" (see
     }
   })
 }
+
+fn check_list(record: Str, expected: Str, options: Str = "") {
+  with_tool(() => {
+    expect run_command("- --list {options}", input: record)
+      == CommandResult { stdout: "{expected}\n" }
+  })
+}
+
+const lone_ant = "side Red red\npiece A ant of Red\n  step"
+
+test "a count of turns replaces --turns, and can lengthen a gap" with scenarios {
+  record = """
+    title To and fro
+    board
+      o-o
+    {lone_ant}
+    snapshot S0
+      A .
+    snapshot S1
+      . A
+      turns 3
+    snapshot S2
+      turns 1 to 5
+      . A
+    snapshot S3
+      turns 0
+      . A
+    """
+
+  expected = """
+    To and fro
+
+    S0 → S1
+      3 turns, the only shortest explanation.
+      1. Red: ant a1 → b1 (certain)
+      2. Red: ant b1 → a1 (certain)
+      3. Red: ant a1 → b1 (certain)
+
+    S1 → S2
+      2 turns, the only shortest explanation.
+      1. Red: ant b1 → a1 (certain)
+      2. Red: ant a1 → b1 (certain)
+
+    S2 → S3
+      The board didn't change.
+    """
+
+  check_list(record, expected, "--turns 1")
+}
+
+test "a note under the first snapshot is a mistake" with scenarios {
+  with_tool(() => {
+    shots = "snapshot Start\n  A at a1\n  turns 1\nsnapshot End\n  A at b1\n"
+    expect run_command("- --list", input: "board\n  o-o\n{lone_ant}\n{shots}")
+      == failed(1, "line 8: no gap ends at the first snapshot, so put this note under a later one")
+  })
+}

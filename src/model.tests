@@ -5,6 +5,7 @@ import ./board { Direction }
 import ./game {
   Capture, Color, Game, Hop, Manner, Move, Piece, Position, Rule, Side, SideIndex, Whom,
 }
+import ./notes { Notes, TurnCount, TurnRange }
 import ./outline
 import ./record { Record, Snapshot }
 import ./rulebook
@@ -99,6 +100,10 @@ pub fn World.explanations(
   found
 }
 
+pub fn fits(notes: Notes, moves: [Move]) -> Bool {
+  if notes.turns is some(range) { range.fewest <= moves.size <= range.most } else { true }
+}
+
 // Makes up a game for one to three sides, which may have two kinds of piece on a side.
 pub fn random_world(edit rng: Rng) -> World {
   sketch = random_sketch(edit rng)
@@ -163,6 +168,38 @@ pub fn World.playtest(self, edit rng: Rng) -> Record {
   }
 
   Record { title: "", game: @game, snapshots }
+}
+
+// Plays a random game, and notes down what's remembered of each gap too. Some of that is wrong.
+pub fn World.remembered_playtest(self, edit rng: Rng) -> Record {
+  var position = @random_position(edit rng), side: SideIndex = 0
+  var snapshots = List<Snapshot>(), notes = Notes {}
+  for _ in 0..rng.between(2, 4) {
+    next: SideIndex? = if rng.chance(0.3) { side } else { none }
+    snapshots.push(Snapshot { label: "", position, next, notes })
+    var moves = List<Move>()
+    for _ in 0..rng.below(5) {
+      turn = rng.choice(@turns(position, side)) else break
+      moves.push(turn.move)
+      position = turn.position
+      side = (side + 1) % @game.sides.size
+    }
+
+    notes = random_notes(edit rng, moves)
+  }
+
+  Record { title: "", game: @game, snapshots }
+}
+
+fn random_notes(edit rng: Rng, moves: [Move]) -> Notes {
+  var notes = Notes {}
+  if rng.chance(0.5) {
+    ends =
+      List.filled_by(2, _ => TurnCount(if rng.chance(0.7) { moves.size } else { rng.below(5) }))
+    notes.turns = TurnRange { fewest: min(ends[0], ends[1]), most: max(ends[0], ends[1]) }
+  }
+
+  notes
 }
 
 test "the random games have each kind of hop that a square grid lacks" {

@@ -196,6 +196,10 @@ fn Reader.snapshot(edit self, heading: Row, index: Int) {
       @check(row.number, row.words is [_, side] and @sides.has(side) and not has_next)
       @note("next {index} {row.words[1..].join(" ")}")
       has_next = true
+    } else if row.words[0] == "turns" {
+      is_second = @reading.facts.any(fact => fact.starts_with("turns {index} "))
+      @check(row.number, index > 0 and not is_second and turns(row.words, index) is not none)
+      if turns(row.words, index) is some(fact) { @note(fact) }
     } else if row.words is [letter, "at", ..] {
       @check(row.number, @owners.has(letter))
       is_listed = true
@@ -224,10 +228,28 @@ fn Reader.snapshot(edit self, heading: Row, index: Int) {
   @label(heading, index)
 }
 
+// Returns what a well-formed `turns` note says.
+fn turns(words: [Text], index: Int) -> Text? {
+  ends: List<Text> = match words {
+    ["turns", count] => [count, count]
+    ["turns", low, "to", high] => [low, high]
+    else => return none
+  }
+
+  (low, high) = (try ends[0].to_int(), try ends[1].to_int())
+  is_plain = ends.join("").bytes.all(mark => mark.is_digit())
+  if is_plain and low <= high <= 1000 { "turns {index} {low} {high}" } else { none }
+}
+
 // A label may end like a line of its snapshot only if the snapshot says the same.
 fn Reader.label(edit self, heading: Row, index: Int) {
   if heading.words.last_items(2) is ["next", side] and @sides.has(side) {
     @check(heading.number, @reading.facts.has("next {index} {side}"))
+  }
+
+  for from in 1..heading.words.size {
+    fact = turns(heading.words[from..], index) else continue
+    @check(heading.number, @reading.facts.has(fact))
   }
 
   at = heading.words.find_last_where(word => word == "at") else return

@@ -1,11 +1,18 @@
 // Reads the whole record of a playtest: the game, and the snapshots of its board.
 import ./drawing
 import ./game { Game, Position, SideIndex, Symbol, empty }
+import ./notes { Notes, TurnCount, TurnRange }
 import ./outline { Line, Mistake, Section }
 import ./rulebook
 
-// `next` is the side whose turn it was, if that was written down.
-pub data Snapshot { label: Text, position: Position, next: SideIndex? = none }
+// `next` is the side whose turn it was, if that was written down. The notes are about the gap that
+// ends here.
+pub data Snapshot {
+  label: Text,
+  position: Position,
+  next: SideIndex? = none,
+  notes: Notes = Notes {},
+}
 
 pub data Record { title: Text, game: Game, snapshots: List<Snapshot> }
 
@@ -53,11 +60,15 @@ fn check_heading(section: Section) {
 }
 
 fn read_snapshot(game: Game, section: Section, number: Int) -> Snapshot {
-  var next: SideIndex? = none, lists = List<Line>(), rows = List<Line>()
+  var next: SideIndex? = none, notes = Notes {}, lists = List<Line>(), rows = List<Line>()
   for line in section.body {
     match line.words() {
       ["next", side] if next is none => next = rulebook.find_side(game.sides, side, line)
       ["next", ..] => fail line.mistake("expected just one: next SIDE")
+      ["turns", ..] if number == 1 =>
+        fail line.mistake("no gap ends at the first snapshot, so put this note under a later one")
+      ["turns", ..] if notes.turns is none => notes.turns = read_turns(line.words(), line)
+      ["turns", ..] => fail line.mistake("this snapshot already has a turns note")
       [_, "at", ..] => lists.push(line)
       else => if not marks(line).is_empty() { rows.push(line) }
     }
@@ -75,24 +86,44 @@ fn read_snapshot(game: Game, section: Section, number: Int) -> Snapshot {
       read_lists(game, lists)
     },
     next,
+    notes,
   }
+}
+
+fn read_turns(words: [Text], line: Line) -> TurnRange {
+  if words is not [_, _] | [_, _, "to", _] {
+    fail line.mistake("expected: turns N, or turns N to M")
+  }
+
+  (fewest, most) = (read_count(words[1], line), read_count(words[words.size - 1], line))
+  if fewest > most {
+    fail line.mistake("put the lower number first: turns {most} to {fewest}")
+  }
+
+  TurnRange { fewest, most }
+}
+
+fn read_count(word: Str, line: Line) -> TurnCount {
+  if word.parse_digits(10) is some(number) and TurnCount.of(number) is some(count) { return count }
+  fail line.mistake("{word} isn't a number from 0 to 1000")
 }
 
 // A note that ends up in the label would otherwise be ignored.
 fn check_label(game: Game, snapshot: Snapshot, heading: Line) {
   words = heading.words()
   for at in 1..words.size {
-    if is_missing_note(game, snapshot, words[at..]) {
+    if is_missing_note(game, snapshot, words[at..], heading) {
       fail heading.mistake("put {words[at..].join(" ")} on a line below, or reword the label")
     }
   }
 }
 
-// Whether the words say whose turn it is or where pieces are, and the snapshot doesn't say so.
-fn is_missing_note(game: Game, snapshot: Snapshot, words: [Text]) -> Bool {
+// Whether the words would do as a line of the snapshot, and none of its lines says the same.
+fn is_missing_note(game: Game, snapshot: Snapshot, words: [Text], heading: Line) -> Bool {
   match words {
     ["next", name] =>
       game.sides.find_where(side => side.name == name) is some(side) and snapshot.next != side
+    ["turns", ..] => (snapshot.notes.turns != read_turns(words, heading)) catch _ { false }
     [letter, "at", ..] if game.pieces.any(piece => letter.bytes == [piece.symbol]) => {
       spaces = words[2..].filter_map(name => game.board.find(name))
       spaces.size == words.size - 2 and spaces.any(space => snapshot.position[space] != letter[0])

@@ -25,6 +25,14 @@ test "a snapshot may have a label, and say whose turn it is" {
     == Snapshot { label: "After lunch", position: "....".bytes, next: 0 }
 }
 
+test "a snapshot may say how many turns its gap took" {
+  (note, fewest, most) = each(("6", 6, 6), ("3 to 3", 3, 3), ("0 to 1000", 0, 1000))
+  lines = each(" turns {note}\n A at a1", " A . .\n turns {note}\n .")
+  expect second("snapshot\n{lines}").notes.turns is some(range)
+    and range.fewest == fewest
+    and range.most == most
+}
+
 test "the title is optional" {
   expect parse("{base}\nsnapshot\n A at a2").title == "Playtest replay"
   expect parse("{base}\nsnapshot\n A at a2\ntitle Ant Farm").title == "Ant Farm"
@@ -45,6 +53,12 @@ test "each mistake is reported with its line" {
     ),
     ("snapshot\n next Blue", "line 10: there's no side named Blue"),
     ("snapshot\n next Amber\n next Amber", "line 11: expected just one: next SIDE"),
+    ("snapshot\n turns 1\n turns 1", "line 11: this snapshot already has a turns note"),
+    ("snapshot\n turns", "line 10: expected: turns N, or turns N to M"),
+    ("snapshot\n turns 1 or 2", "line 10: expected: turns N, or turns N to M"),
+    ("snapshot\n turns -1", "line 10: -1 isn't a number from 0 to 1000"),
+    ("snapshot\n turns 1 to 1001", "line 10: 1001 isn't a number from 0 to 1000"),
+    ("snapshot\n turns 3 to 2", "line 10: put the lower number first: turns 2 to 3"),
     ("title Ants\n step", "line 10: nothing may be indented below title"),
   ] {
     expect parse("{base}\n{snapshot}") fails Mistake { .. }
@@ -67,8 +81,8 @@ test "nor is one skipped as a blank line, which would drop a link from a drawing
   expect parse(base.replace("|", "\u{b}")) fails Mistake { line: some(3), .. }
 }
 
-test "a note of the turn or of a piece isn't lost in a snapshot's label" {
-  note = each("next Amber", "A at b2 c2")
+test "a note of the turn, a piece or the gap isn't lost in a snapshot's label" {
+  note = each("next Amber", "A at b2 c2", "turns 2", "turns 0 to 9")
   expect second("snapshot Lunch {note}\n A at a2") fails Mistake { line: some(9), .. }
 }
 
@@ -76,6 +90,17 @@ test "a label may still use those words, or repeat a note" {
   label =
     each("next Amber", "A at a2", "The next day", "The next Amber move", "A at last", "Met at b2")
   expect second("snapshot {label}\n next Amber\n A at a2").label == label
+}
+
+test "a label may end like a note of the gap only if it's ill formed, or a line says the same" {
+  lines = " turns 3\n A at a2"
+  for label in ["turns 3", "turns 3 to 3", "turns 2000", "turns 5 to 4", "The tide turns"] {
+    expect second("snapshot {label}\n{lines}").label == label
+  }
+
+  for label in ["turns 4", "turns 3 to 4"] {
+    expect second("snapshot {label}\n{lines}") fails Mistake { line: some(9), .. }
+  }
 }
 
 // Lists all that a record holds, in the proofreader's words.
@@ -106,6 +131,7 @@ fn facts(record: Record) -> List<Text> {
     expect snapshot.position.size == board.spaces.size
     all.push("snapshot {index} {snapshot.label}")
     if snapshot.next is some(side) { all.push("next {index} {game.sides[side].name}") }
+    if snapshot.notes.turns is some(range) { all.push("turns {index} {range.fewest} {range.most}") }
     for space, symbol in snapshot.position {
       if symbol != empty { all.push("at {index} {board.name(space)} {Char(symbol)}") }
     }
@@ -162,6 +188,7 @@ const every_feature = """
     . B .
   snapshot
     A at a1 den
+    turns 2 to 101
     B at b2
   """
 
@@ -210,8 +237,11 @@ test "so is a record with any one line dropped, or moved or copied to anywhere" 
 
 test "a snapshot whose lines run together is refused, or means what it did apart" {
   game = every_feature.cut_text("snapshot").0
-  var lines: List<Text> =
-    each(["next Blue", "A at a1 den", "B at b2"], ["next Blue", "A . B", ". B ."])
+  var lines: List<Text> = each(
+    ["next Blue", "A at a1 den", "B at b2"],
+    ["next Blue", "A . B", ". B ."],
+    ["turns 2 to 3", "A at a1", "next Blue"],
+  )
   lines.swap(0, each(0..3))
   var apart = "{game}snapshot\n A at a1\nsnapshot{each("", " The next Blue attack")}"
   var together = copy apart

@@ -3,6 +3,7 @@ part proofs/replay
 
 import ./certainty { Certainty }
 import ./game { Game, Move, SideIndex, Symbol, play }
+import ./notes { Notes }
 import ./record { Record, Snapshot }
 import ./referee
 import ./search { Findings, Limits, Link }
@@ -19,7 +20,12 @@ pub data Explanation {
 }
 
 // Why a gap has no explanation.
-pub type Cut = piece_appears(Symbol) | too_far(turns: Size) | gave_up(turns: Size) | out_of_turn
+pub type Cut =
+  | piece_appears(Symbol)
+  | too_far(turns: Size)
+  | no_fit
+  | gave_up(turns: Size)
+  | out_of_turn
 
 pub type Gap = explained(Explanation) | cut(Cut)
 
@@ -76,7 +82,11 @@ fn explain_gaps(record: Record, limits: Limits) -> List<Gap> {
     if choices[gap] is some(choice) { return Gap.explained(explain(findings[gap], choice)) }
     appeared = appearing_piece(record.game, snapshots[gap], snapshots[gap + 1])
     Gap.cut(
-      if appeared is some(symbol) { :piece_appears(symbol) } else { why_cut(findings[gap], limits) }
+      if appeared is some(symbol) {
+        :piece_appears(symbol)
+      } else {
+        why_cut(findings[gap], snapshots[gap + 1].notes, limits)
+      }
     )
   })
 
@@ -121,10 +131,12 @@ fn appearing_piece(game: Game, before: Snapshot, after: Snapshot) -> Symbol? {
   })?.symbol
 }
 
-fn why_cut(found: Findings, limits: Limits) -> Cut {
+fn why_cut(found: Findings, notes: Notes, limits: Limits) -> Cut {
   if found.stopped_at is some(turns) { return :gave_up(turns) }
   if found.links.any(link => link.start is not none) {
     :out_of_turn
+  } else if notes.turns is not none {
+    :no_fit
   } else {
     :too_far(limits.turns)
   }

@@ -48,7 +48,8 @@ test "the check rejects a missing gap, a wrong ending, an illegal move and a mov
 // One way to have played a stretch of gaps: how each gap went, and whose turn it is at the end.
 data Story { gaps: List<List<Move>>, turns: Int, next: SideIndex }
 
-// Returns every shortest story that links these snapshots with at most `limit` turns in each gap.
+// Returns every shortest story that links these snapshots and fits their notes. A gap has at most
+// `limit` turns, unless its notes say how many.
 fn shortest_stories(world: World, snapshots: [Snapshot], limit: Size) -> List<Story> {
   sides = world.game.sides.size
   var stories = List.filled_by(sides, next => Story { gaps: [], turns: 0, next: SideIndex(next) })
@@ -56,10 +57,11 @@ fn shortest_stories(world: World, snapshots: [Snapshot], limit: Size) -> List<St
   for at in 1..snapshots.size {
     var longer = List<Story>()
     for first in 0..sides {
-      for turns in 0..=limit {
+      for turns in 0..=(snapshots[at].notes.turns?.most else limit) {
         next = (first + turns) % sides
         if (snapshots[at].next else next) != next { continue }
         ways = world.explanations(snapshots[at - 1].position, snapshots[at].position, first, turns)
+          .filter(way => model.fits(snapshots[at].notes, way))
         for story in stories.filter(each => each.next == first) {
           for way in ways {
             longer.push(Story { gaps: story.gaps + [way], turns: story.turns + turns, next })
@@ -80,6 +82,11 @@ fn only_shortest(stories: [Story]) -> List<Story> {
   stories.filter(story => story.turns == fewest)
 }
 
+// A test that calls this runs without notes, and again with them.
+fn each_playtest(world: World, edit rng: random.Rng) -> Record {
+  if each(false, true) { world.remembered_playtest(edit rng) } else { world.playtest(edit rng) }
+}
+
 // Calls `check` with the snapshots and explanations of each stretch between cuts.
 fn each_stretch(replay: Replay, check: fn([Snapshot], [Explanation])) {
   var from = 0
@@ -95,7 +102,7 @@ test "a replay is a shortest story, judged as the model would, and is cut only w
 ) {
   var rng = random.new(seed)
   world = model.random_world(edit rng)
-  replay = infer(world.playtest(edit rng), Limits { ..roomy, turns: 3 })
+  replay = infer(each_playtest(world, edit rng), Limits { ..roomy, turns: 3 })
   var from = 0
   each_stretch(replay, (snapshots, explanations) => {
     stories = shortest_stories(world, snapshots, 3)
@@ -125,7 +132,7 @@ test "a certain move is in every shortest story, even those beyond the search's 
     effort: if rng.chance(0.3) { rng.below(80) } else { 100_000 },
   }
 
-  each_stretch(infer(world.playtest(edit rng), limits), (snapshots, explanations) => {
+  each_stretch(infer(each_playtest(world, edit rng), limits), (snapshots, explanations) => {
     stories = shortest_stories(world, snapshots, 4)
     for gap, explanation in explanations {
       for at, turn in explanation.turns {
@@ -143,7 +150,7 @@ test "a certain move is in every shortest story, even those beyond the search's 
 test "with one gap, every move that the shortest stories share is marked certain" (seed: u32) {
   var rng = random.new(seed)
   world = model.random_world(edit rng)
-  var record = world.playtest(edit rng)
+  var record = each_playtest(world, edit rng)
   record.snapshots.truncate(2)
   [:explained(explanation)] = infer(record, Limits { ..roomy, turns: 4 }).gaps else return
   ways = shortest_stories(world, record.snapshots, 4).map(story => story.gaps[0])
@@ -158,7 +165,7 @@ test "a cut's label gives the true reason" (seed: u32) {
   var rng = random.new(seed)
   world = model.random_world(edit rng)
   limits = Limits { turns: rng.between(1, 3), effort: if rng.chance(0.3) { 10 } else { 100_000 } }
-  replay = infer(world.playtest(edit rng), limits)
+  replay = infer(each_playtest(world, edit rng), limits)
   for index, gap in replay.gaps {
     :cut(cut) = gap else continue
     pair = replay.record.snapshots[index..index + 2]
@@ -167,12 +174,14 @@ test "a cut's label gives the true reason" (seed: u32) {
       symbol != '.' and counts[1] > counts[0]
     })
 
+    notes = pair[1].notes
     is_explained_alone = not shortest_stories(world, pair, limits.turns).is_empty()
     expect (cut is :piece_appears(_)) == not added.is_empty()
     expect match cut {
       :piece_appears(symbol) => added.has(symbol)
-      :too_far(turns) => turns == limits.turns and not is_explained_alone
-      :gave_up(turns) => turns <= limits.turns and limits.effort == 10
+      :too_far(turns) => turns == limits.turns and not is_explained_alone and notes == Notes {}
+      :no_fit => not is_explained_alone and notes.turns is not none
+      :gave_up(turns) => turns <= (notes.turns?.most else limits.turns) and limits.effort == 10
       :out_of_turn => is_explained_alone and replay.gaps.get(index - 1) is some(:explained(_))
     }
   }

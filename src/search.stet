@@ -3,6 +3,7 @@ part proofs/search
 
 import ./game { Game, Move, Position, SideIndex, Symbol, play }
 import ./moves { Effort, legal_moves }
+import ./notes { Notes }
 import ./outlook { Outlook }
 import ./record { Snapshot }
 import ./routes { Edge, Node, Routes, goal }
@@ -14,18 +15,19 @@ pub type TurnLimit = Int where 0 <= it <= 1000
 // Remembering a position of a large board takes memory, so that costs effort too.
 const spaces_per_effort = 64
 
-// How many turns a gap may take, and about how many steps and jumps may be tried in searching it.
+// How many turns a gap may take unless its notes say, and about how many steps and jumps may be
+// tried in searching it.
 pub data Limits { turns: TurnLimit, effort: Size }
 
 // The shortest way across a gap, given who moves `first` in it and whose turn is `next` after it.
 // If `start` is none, no way was found, and any that exists takes at least `turns` turns.
 pub data Link { first: SideIndex, next: SideIndex, turns: Size, start: Node? }
 
-// There's a link for each pair of sides that the snapshots allow. `stopped_at` is the number of
-// turns that was being tried if the effort ran out.
+// There's a link for each pair of sides that the snapshots and notes allow. `stopped_at` is the
+// number of turns that was being tried if the effort ran out.
 pub data Findings { routes: Routes, links: List<Link>, stopped_at: Size? }
 
-// Whether the moves explain the gap, and fit what was written down about whose turn it was.
+// Whether the moves explain the gap, and fit what was written down about it and whose turn it was.
 pub spec fn crosses(
   game: Game,
   before: Snapshot,
@@ -37,6 +39,7 @@ pub spec fn crosses(
   fits(game, before, after, first, next)
     and (first + moves.size) % game.sides.size == next
     and rules.explains(game, before.position, first, moves, after.position)
+    and after.notes.fit(moves)
 }
 
 spec fn fits(
@@ -86,19 +89,22 @@ pub fn search(game: Game, before: Snapshot, after: Snapshot, limits: Limits) -> 
   var explorer = Explorer {
     game,
     target: after.position,
+    notes: after.notes,
     outlook,
     effort: Effort { left: limits.effort },
   }
 
   spec untried = links
 
-  for turns in 0..=limits.turns {
+  for turns in 0..=(after.notes.turns?.most else limits.turns) {
     explorer.try_links(edit links, before.position, turns) catch _ {
       stopped_at = turns
       break
     }
   }
 
+  // A way that's longer than the notes allow isn't beyond the limits. It didn't happen.
+  links.retain(link => not after.notes.is_too_many(link.turns))
   proof right_links_are_complete(game, before, after, untried, Findings {
     routes: explorer.routes,
     links,
@@ -138,6 +144,7 @@ data State { position: Position, side: SideIndex, turns_left: Size }
 type Explorer {
   game: read Game,
   target: [Symbol],
+  notes: read Notes,
   outlook: Outlook,
   effort: Effort,
   routes: Routes = Routes.new(),
@@ -158,7 +165,9 @@ fn Explorer.try_links(edit self, edit links: List<Link>, position: [Symbol], tur
     var link = links[at]
     if link.start is not none or link.turns != turns { continue }
     proof stay_right(@game, @target, @routes, position, links)
-    link.start = @explore(State { position, side: link.first, turns_left: turns })
+    if not @notes.is_too_few(turns) {
+      link.start = @explore(State { position, side: link.first, turns_left: turns })
+    }
 
     // It takes a whole round more to end on the same side's turn.
     if link.start is none { link.turns += @game.sides.size }

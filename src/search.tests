@@ -1,6 +1,7 @@
 import random
 import ./game { Rule }
 import ./model
+import ./notes { TurnRange }
 import ./samples { duel, grid }
 
 fn shot(position: [u8], next: SideIndex? = none) -> Snapshot {
@@ -19,6 +20,13 @@ test "each pair of sides gets its own shortest link" {
 test "a note of whose turn it is rules out the other links" {
   found = search(walkers, shot("A...B", 1), shot(".A..B", 0), Limits { turns: 6, effort: 1000 })
   expect found.links.map(link => (link.first, link.next)) == [(1, 0)]
+}
+
+test "a count of turns rules out shorter links, and leaves no longer one open" {
+  after = Snapshot { ..shot(".A..B"), notes: Notes { turns: TurnRange { fewest: 2, most: 6 } } }
+  found = search(walkers, shot("A...B"), after, Limits { turns: each(0, 1000), effort: 1000 })
+  expect found.links.map(link => (link.first, link.next, link.turns, link.start is not none))
+    == [(0, 1, 5, true), (1, 0, 3, true)]
 }
 
 test "each link is the shortest, with every explanation, however soon the effort runs out" (
