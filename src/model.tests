@@ -5,7 +5,7 @@ import ./board { Direction }
 import ./game {
   Capture, Color, Game, Hop, Manner, Move, Piece, Position, Rule, Side, SideIndex, Whom,
 }
-import ./notes { Notes, TurnCount, TurnRange }
+import ./notes { Notes, Played, TurnCount, TurnRange }
 import ./outline
 import ./record { Record, Snapshot }
 import ./rulebook
@@ -100,8 +100,25 @@ pub fn World.explanations(
   found
 }
 
+pub fn note_of(move: Move) -> Played {
+  Played { symbol: move.symbol, from: move.from, stops: move.hops.map(hop => hop.to) }
+}
+
+// Returns every way to give each line a turn of its own, in order.
+pub fn placings(lines: [Played], moves: [Move]) -> List<List<Int>> {
+  last = lines.last() else return [[]]
+  var found = List<List<Int>>()
+  for turn, move in moves {
+    if note_of(move) != last { continue }
+    for earlier in placings(lines[..lines.size - 1], moves[..turn]) { found.push(earlier + [turn]) }
+  }
+
+  found
+}
+
 pub fn fits(notes: Notes, moves: [Move]) -> Bool {
-  if notes.turns is some(range) { range.fewest <= moves.size <= range.most } else { true }
+  if notes.turns is some(range) and not (range.fewest <= moves.size <= range.most) { return false }
+  not placings(notes.played, moves).is_empty()
 }
 
 // Makes up a game for one to three sides, which may have two kinds of piece on a side.
@@ -197,6 +214,17 @@ fn random_notes(edit rng: Rng, moves: [Move]) -> Notes {
     ends =
       List.filled_by(2, _ => TurnCount(if rng.chance(0.7) { moves.size } else { rng.below(5) }))
     notes.turns = TurnRange { fewest: min(ends[0], ends[1]), most: max(ends[0], ends[1]) }
+  }
+
+  share = [0.0, 0.5, 0.5, 1.0][rng.below(4)]
+  notes.played = moves.filter(_ => rng.chance(share)).map(note_of)
+  if notes.played.is_empty() { return notes }
+  match rng.below(16) {
+    0 => notes.played.reverse()
+    1 => notes.played.push(notes.played[0])
+    2 => notes.played[0].stops.truncate(1)
+    3 => notes.played[0].symbol = 'A'
+    else => {}
   }
 
   notes

@@ -1,12 +1,28 @@
 // What's remembered of a gap.
-import ./game { Move }
+import ./board { Space }
+import ./game { Move, Symbol }
 
 pub type TurnCount = Int where 0 <= it <= 1000
 
 // Both ends are included.
 pub data TurnRange { fewest: TurnCount, most: TurnCount }
 
-pub data Notes { turns: TurnRange? = none }
+// A whole turn, in which a piece left `from` and landed on each of the `stops`.
+pub data Played { symbol: Symbol, from: Space, stops: List<Space> }
+
+pub data Notes { turns: TurnRange? = none, played: List<Played> = [] }
+
+pub fn Played.fits(self, move: Move) -> Bool {
+  claim result == @describes(move)
+
+  move.from == @from and move.symbol == @symbol and move.hops.map(hop => hop.to) == @stops
+}
+
+// Returns how many of the `played` lines have a turn after this move, if `placed` had one before
+// it. Each takes the earliest turn that it can, so there's just one way for any moves to fit them.
+pub fn Notes.placed_after(self, placed: Size, move: Move) -> Size {
+  if @played.get(placed) is some(line) and line.fits(move) { placed + 1 } else { placed }
+}
 
 pub fn Notes.is_too_few(self, turns: Size) -> Bool {
   @turns is some(range) and turns < range.fewest
@@ -15,8 +31,27 @@ pub fn Notes.is_too_few(self, turns: Size) -> Bool {
 pub fn Notes.is_too_many(self, turns: Size) -> Bool { @turns is some(range) and turns > range.most }
 
 // What README.md's notes mean, for claims to use.
-pub spec fn Notes.fit(self, moves: [Move]) -> Bool { @allow(moves.size) }
+pub spec fn Notes.fit(self, moves: [Move]) -> Bool {
+  @allow(moves.size) and are_among(@played, moves)
+}
 
 pub spec fn Notes.allow(self, turns: Int) -> Bool {
   if @turns is some(range) { range.fewest <= turns <= range.most } else { true }
+}
+
+// Whether there's any way to give each line a turn of its own, in order.
+pub spec fn are_among(lines: [Played], moves: [Move]) -> Bool {
+  decreases moves.size
+
+  if lines.size == 0 { return true }
+  moves.size > 0
+    and (are_among(lines, moves[1..])
+      or (lines[0].describes(moves[0]) and are_among(lines[1..], moves[1..])))
+}
+
+pub spec fn Played.describes(self, move: Move) -> Bool {
+  move.symbol == @symbol
+    and move.from == @from
+    and move.hops.size == @stops.size
+    and every at, hop in move.hops { hop.to == @stops[at] }
 }

@@ -190,6 +190,7 @@ fn Reader.snapshot(edit self, heading: Row, index: Int) {
   label = if heading.words.size > 1 { heading.words[1..].join(" ") } else { "Snapshot {index + 1}" }
   @note("snapshot {index} {label}")
   var drawn = List<(Int, List<u8>)>(), filled = Set<Text>(), has_next = false, is_listed = false
+  var played = List<List<Text>>()
   for row in heading.below {
     marks = row.words.join("").bytes.filter(mark => not `-|/\*`.has(mark))
     if row.words[0] == "next" {
@@ -200,6 +201,10 @@ fn Reader.snapshot(edit self, heading: Row, index: Int) {
       is_second = @reading.facts.any(fact => fact.starts_with("turns {index} "))
       @check(row.number, index > 0 and not is_second and turns(row.words, index) is not none)
       if turns(row.words, index) is some(fact) { @note(fact) }
+    } else if row.words[0] == "played" {
+      @check(row.number, index > 0 and @is_played(row.words))
+      played.push(row.words)
+      @note("{index} {played.size} {row.words.join(" ")}")
     } else if row.words is [letter, "at", ..] {
       @check(row.number, @owners.has(letter))
       is_listed = true
@@ -225,7 +230,7 @@ fn Reader.snapshot(edit self, heading: Row, index: Int) {
     }
   }
 
-  @label(heading, index)
+  @label(heading, index, played)
 }
 
 // Returns what a well-formed `turns` note says.
@@ -241,14 +246,22 @@ fn turns(words: [Text], index: Int) -> Text? {
   if is_plain and low <= high <= 1000 { "turns {index} {low} {high}" } else { none }
 }
 
+fn Reader.is_played(self, words: [Text]) -> Bool {
+  words is ["played", letter, _, _, ..]
+    and @owners.has(letter)
+    and words[2..].all(name => @spots.any(spot => spot.name == name))
+}
+
 // A label may end like a line of its snapshot only if the snapshot says the same.
-fn Reader.label(edit self, heading: Row, index: Int) {
+fn Reader.label(edit self, heading: Row, index: Int, played: [List<Text>]) {
   if heading.words.last_items(2) is ["next", side] and @sides.has(side) {
     @check(heading.number, @reading.facts.has("next {index} {side}"))
   }
 
   for from in 1..heading.words.size {
-    fact = turns(heading.words[from..], index) else continue
+    ending = heading.words[from..]
+    if @is_played(ending) { @check(heading.number, played.any(words => words == ending)) }
+    fact = turns(ending, index) else continue
     @check(heading.number, @reading.facts.has(fact))
   }
 

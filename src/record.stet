@@ -1,7 +1,7 @@
 // Reads the whole record of a playtest: the game, and the snapshots of its board.
 import ./drawing
 import ./game { Game, Position, SideIndex, Symbol, empty }
-import ./notes { Notes, TurnCount, TurnRange }
+import ./notes { Notes, Played, TurnCount, TurnRange }
 import ./outline { Line, Mistake, Section }
 import ./rulebook
 
@@ -65,10 +65,11 @@ fn read_snapshot(game: Game, section: Section, number: Int) -> Snapshot {
     match line.words() {
       ["next", side] if next is none => next = rulebook.find_side(game.sides, side, line)
       ["next", ..] => fail line.mistake("expected just one: next SIDE")
-      ["turns", ..] if number == 1 =>
+      ["turns" | "played", ..] if number == 1 =>
         fail line.mistake("no gap ends at the first snapshot, so put this note under a later one")
       ["turns", ..] if notes.turns is none => notes.turns = read_turns(line.words(), line)
       ["turns", ..] => fail line.mistake("this snapshot already has a turns note")
+      ["played", ..] => notes.played.push(read_played(game, line.words(), line))
       [_, "at", ..] => lists.push(line)
       else => if not marks(line).is_empty() { rows.push(line) }
     }
@@ -108,6 +109,14 @@ fn read_count(word: Str, line: Line) -> TurnCount {
   fail line.mistake("{word} isn't a number from 0 to 1000")
 }
 
+fn read_played(game: Game, words: [Text], line: Line) -> Played {
+  expected = "expected: played LETTER SPACE SPACE ..."
+  symbol = read_symbol(game, words.get(1) else fail line.mistake(expected), line)
+  spaces = words[2..].map(name => rulebook.find_space(game.board, name, line))
+  if spaces.size < 2 { fail line.mistake(expected) }
+  Played { symbol, from: spaces[0], stops: spaces[1..] }
+}
+
 // A note that ends up in the label would otherwise be ignored.
 fn check_label(game: Game, snapshot: Snapshot, heading: Line) {
   words = heading.words()
@@ -124,6 +133,9 @@ fn is_missing_note(game: Game, snapshot: Snapshot, words: [Text], heading: Line)
     ["next", name] =>
       game.sides.find_where(side => side.name == name) is some(side) and snapshot.next != side
     ["turns", ..] => (snapshot.notes.turns != read_turns(words, heading)) catch _ { false }
+    ["played", ..] => (not snapshot.notes.played.has(read_played(game, words, heading))) catch _ {
+      false
+    }
     [letter, "at", ..] if game.pieces.any(piece => letter.bytes == [piece.symbol]) => {
       spaces = words[2..].filter_map(name => game.board.find(name))
       spaces.size == words.size - 2 and spaces.any(space => snapshot.position[space] != letter[0])

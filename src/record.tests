@@ -33,6 +33,13 @@ test "a snapshot may say how many turns its gap took" {
     and range.most == most
 }
 
+test "and which moves were played in it, in order" {
+  there = Played { symbol: 'A', from: 3, stops: [0, 2] }
+  expect second(
+    "snapshot\n played A a1 a2 c2\n A . .\n played A c2 b2\n .\n played A a1 a2 c2"
+  ).notes.played == [there, Played { symbol: 'A', from: 2, stops: [1] }, there]
+}
+
 test "the title is optional" {
   expect parse("{base}\nsnapshot\n A at a2").title == "Playtest replay"
   expect parse("{base}\nsnapshot\n A at a2\ntitle Ant Farm").title == "Ant Farm"
@@ -59,6 +66,10 @@ test "each mistake is reported with its line" {
     ("snapshot\n turns -1", "line 10: -1 isn't a number from 0 to 1000"),
     ("snapshot\n turns 1 to 1001", "line 10: 1001 isn't a number from 0 to 1000"),
     ("snapshot\n turns 3 to 2", "line 10: put the lower number first: turns 2 to 3"),
+    ("snapshot\n played", "line 10: expected: played LETTER SPACE SPACE ..."),
+    ("snapshot\n played A a1", "line 10: expected: played LETTER SPACE SPACE ..."),
+    ("snapshot\n played B a1 a2", "line 10: no piece is written as B"),
+    ("snapshot\n played A a1 a2 z9", "line 10: there's no space named z9"),
     ("title Ants\n step", "line 10: nothing may be indented below title"),
   ] {
     expect parse("{base}\n{snapshot}") fails Mistake { .. }
@@ -82,7 +93,7 @@ test "nor is one skipped as a blank line, which would drop a link from a drawing
 }
 
 test "a note of the turn, a piece or the gap isn't lost in a snapshot's label" {
-  note = each("next Amber", "A at b2 c2", "turns 2", "turns 0 to 9")
+  note = each("next Amber", "A at b2 c2", "turns 2", "turns 0 to 9", "played A a1 a2")
   expect second("snapshot Lunch {note}\n A at a2") fails Mistake { line: some(9), .. }
 }
 
@@ -93,12 +104,15 @@ test "a label may still use those words, or repeat a note" {
 }
 
 test "a label may end like a note of the gap only if it's ill formed, or a line says the same" {
-  lines = " turns 3\n A at a2"
-  for label in ["turns 3", "turns 3 to 3", "turns 2000", "turns 5 to 4", "The tide turns"] {
+  lines = " turns 3\n played A b2 c2\n played A a1 a2 b2\n A at a2"
+  for label in [
+    "turns 3", "turns 3 to 3", "turns 2000", "turns 5 to 4", "The tide turns", "played A a1 a2 b2",
+    "played A a1", "played A a1 badly", "played B a1 a2",
+  ] {
     expect second("snapshot {label}\n{lines}").label == label
   }
 
-  for label in ["turns 4", "turns 3 to 4"] {
+  for label in ["turns 4", "turns 3 to 4", "played A a1 a2", "played A c2 b2"] {
     expect second("snapshot {label}\n{lines}") fails Mistake { line: some(9), .. }
   }
 }
@@ -132,6 +146,11 @@ fn facts(record: Record) -> List<Text> {
     all.push("snapshot {index} {snapshot.label}")
     if snapshot.next is some(side) { all.push("next {index} {game.sides[side].name}") }
     if snapshot.notes.turns is some(range) { all.push("turns {index} {range.fewest} {range.most}") }
+    for at, played in snapshot.notes.played {
+      path = ([played.from] + played.stops).map(space => "{board.name(space)}").join(" ")
+      all.push("{index} {at + 1} played {Char(played.symbol)} {path}")
+    }
+
     for space, symbol in snapshot.position {
       if symbol != empty { all.push("at {index} {board.name(space)} {Char(symbol)}") }
     }
@@ -189,7 +208,9 @@ const every_feature = """
   snapshot
     A at a1 den
     turns 2 to 101
+    played A a2 a1
     B at b2
+    played B c2 b1 b2
   """
 
 test "so is a record with any one character dropped, doubled, swapped, added or mistyped" {
@@ -241,6 +262,7 @@ test "a snapshot whose lines run together is refused, or means what it did apart
     ["next Blue", "A at a1 den", "B at b2"],
     ["next Blue", "A . B", ". B ."],
     ["turns 2 to 3", "A at a1", "next Blue"],
+    ["played A a2 a1", "A at a1", "turns 2"],
   )
   lines.swap(0, each(0..3))
   var apart = "{game}snapshot\n A at a1\nsnapshot{each("", " The next Blue attack")}"

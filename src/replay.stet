@@ -24,6 +24,7 @@ pub type Cut =
   | piece_appears(Symbol)
   | too_far(turns: Size)
   | no_fit
+  | no_fit_within(turns: Size)
   | gave_up(turns: Size)
   | out_of_turn
 
@@ -137,6 +138,8 @@ fn why_cut(found: Findings, notes: Notes, limits: Limits) -> Cut {
     :out_of_turn
   } else if notes.turns is not none {
     :no_fit
+  } else if not notes.played.is_empty() {
+    :no_fit_within(limits.turns)
   } else {
     :too_far(limits.turns)
   }

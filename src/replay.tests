@@ -181,6 +181,9 @@ test "a cut's label gives the true reason" (seed: u32) {
       :piece_appears(symbol) => added.has(symbol)
       :too_far(turns) => turns == limits.turns and not is_explained_alone and notes == Notes {}
       :no_fit => not is_explained_alone and notes.turns is not none
+      :no_fit_within(turns) => turns == limits.turns
+        and not is_explained_alone
+        and notes is Notes { turns: none, played: [_, ..] }
       :gave_up(turns) => turns <= (notes.turns?.most else limits.turns) and limits.effort == 10
       :out_of_turn => is_explained_alone and replay.gaps.get(index - 1) is some(:explained(_))
     }

@@ -139,7 +139,8 @@ fn untried_links(game: Game, before: Snapshot, after: Snapshot) -> List<Link> {
   links
 }
 
-data State { position: Position, side: SideIndex, turns_left: Size }
+// `placed` is how many of the `played` lines have had their turn.
+data State { position: Position, side: SideIndex, turns_left: Size, placed: Size = 0 }
 
 type Explorer {
   game: read Game,
@@ -175,12 +176,14 @@ fn Explorer.try_links(edit self, edit links: List<Link>, position: [Symbol], tur
   }
 }
 
-// Returns the node for all the ways to reach the target in exactly the turns that are left.
+// Returns the node for all the ways to reach the target in exactly the turns that are left, and
+// to play the remembered moves that are left.
 fn Explorer.explore(edit self, take state: State) -> Node? {
   proved require @is_sound() and state.side < @game.sides.size
   claim @is_sound() and @carries_on(old self)
   claim if succeeds { is_explored(@game, @target, @routes, old state, result) }
 
+  if @notes.played.size - state.placed > state.turns_left { return none }
   if state.turns_left == 0 {
     return if state.position == @target { goal } else { none }
   }
@@ -197,7 +200,13 @@ fn Explorer.explore(edit self, take state: State) -> Node? {
     invariant @is_sound() and @carries_on(old self)
     invariant are_onward(@game, @target, @routes, state, legal[..at], onward)
 
-    later = State { position: play(state.position, move), side, turns_left: state.turns_left - 1 }
+    later = State {
+      position: play(state.position, move),
+      side,
+      turns_left: state.turns_left - 1,
+      placed: @notes.placed_after(state.placed, move),
+    }
+
     spec (earlier, had, tried) = (@routes, onward, later)
     reached = @explore(later)
     if reached is some(to) { onward.push(Edge { move, to }) }

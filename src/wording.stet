@@ -41,6 +41,8 @@ pub fn cut_words(game: Game, cut: Cut) -> Text {
     :piece_appears(symbol) => "No move could add the extra {game.piece(symbol).name}."
     :too_far(turns) => "No explanation within {turns.with_noun("turn", "turns")}."
     :no_fit => "No explanation fits the notes."
+    :no_fit_within(turns) =>
+      "No explanation within {turns.with_noun("turn", "turns")} fits the notes."
     :gave_up(turns) => "The search gave up while trying {turns.with_noun("turn", "turns")}."
     :out_of_turn => "No explanation found keeps the order of turns."
   }
