@@ -138,7 +138,7 @@ fn move_row(game: Game, turn: Turn, count: Int, y: F64) -> Text {
       y + 18.0,
       "{side.name}: {wording.move_words(game, turn.move)}",
     ),
-    Label { ..note, size: 12.0, room }.at(x, y + 34.0, "{turn.certainty.words}{taken}"),
+    Label { ..note, size: 12.0, room }.at(x, y + 34.0, "{wording.verdict_words(turn)}{taken}"),
   ].join("")
 }
 

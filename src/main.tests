@@ -281,7 +281,7 @@ test "a count of turns replaces --turns, and can lengthen a gap" with scenarios 
 
     S0 → S1
       3 turns, the only shortest explanation.
-      1. Red: ant a1 → b1 (certain)
+      1. Red: ant a1 → b1 (certain, remembered)
       2. Red: ant b1 → a1 (certain)
       3. Red: ant a1 → b1 (certain)
 
@@ -344,20 +344,20 @@ test "a remembered move picks the way round, and one that's written twice is pla
     S0 → S1
       2 turns, the only shortest explanation.
       1. Red: ant a1 → a2 (certain)
-      2. Red: ant a2 → b2 (certain)
+      2. Red: ant a2 → b2 (certain, remembered)
 
     S1 → S2
       3 turns, the only shortest explanation.
       1. Red: ant b2 → a2 (certain)
-      2. Red: ant a2 → a1 (certain)
+      2. Red: ant a2 → a1 (certain, remembered)
       3. Red: ant a1 → b1 (certain)
 
     S2 → S3
       4 turns, the only shortest explanation.
       1. Red: ant b1 → a1 (certain)
-      2. Red: ant a1 → b1 (certain)
+      2. Red: ant a1 → b1 (certain, remembered)
       3. Red: ant b1 → a1 (certain)
-      4. Red: ant a1 → b1 (certain)
+      4. Red: ant a1 → b1 (certain, remembered)
     """
 
   check_list(record, expected)
@@ -402,7 +402,7 @@ test "a remembered move fits whatever it captured, but not part of a chain" with
     S0 → S1
       2 turns, the only shortest explanation.
       1. Geese: goose e1 → d1 (certain)
-      2. Fox: fox a1 × c1 × e1, takes goose b1, goose d1 (certain)
+      2. Fox: fox a1 × c1 × e1, takes goose b1, goose d1 (certain, remembered)
 
     S1 → S2
       CUT. No move could add the extra goose.
@@ -455,8 +455,8 @@ test "the order of remembered moves settles who went first in other gaps" with s
 
     S1 → S2
       2 turns, the only shortest explanation.
-      1. White: bee b2 → c2 (certain)
-      2. Red: ant b1 → c1 (certain)
+      1. White: bee b2 → c2 (certain, remembered)
+      2. Red: ant b1 → c1 (certain, remembered)
 
     S2 → S3
       CUT. No explanation found keeps the order of turns.
@@ -570,21 +570,39 @@ test "fourteen turns of halma come back just as they're remembered" with scenari
 
     S0 → S1
       14 turns, the only shortest explanation.
-      1. Red: ant a8 → c6 (certain)
-      2. White: bee h3 → f3 (certain)
-      3. Red: ant b6 → b5 (certain)
-      4. White: bee g2 → h3 (certain)
-      5. Red: ant c8 → a8 (certain)
-      6. White: bee f3 → g4 (certain)
-      7. Red: ant c7 → d6 (certain)
-      8. White: bee f1 → e2 (certain)
-      9. Red: ant c6 → c7 (certain)
-      10. White: bee e1 → d1 (certain)
-      11. Red: ant d8 → e7 (certain)
-      12. White: bee h3 → h5 → f3 (certain)
-      13. Red: ant e7 → e6 (certain)
-      14. White: bee f3 → h5 → h3 → f5 → d7 → d5 (certain)
+      1. Red: ant a8 → c6 (certain, remembered)
+      2. White: bee h3 → f3 (certain, remembered)
+      3. Red: ant b6 → b5 (certain, remembered)
+      4. White: bee g2 → h3 (certain, remembered)
+      5. Red: ant c8 → a8 (certain, remembered)
+      6. White: bee f3 → g4 (certain, remembered)
+      7. Red: ant c7 → d6 (certain, remembered)
+      8. White: bee f1 → e2 (certain, remembered)
+      9. Red: ant c6 → c7 (certain, remembered)
+      10. White: bee e1 → d1 (certain, remembered)
+      11. Red: ant d8 → e7 (certain, remembered)
+      12. White: bee h3 → h5 → f3 (certain, remembered)
+      13. Red: ant e7 → e6 (certain, remembered)
+      14. White: bee f3 → h5 → h3 → f5 → d7 → d5 (certain, remembered)
     """
 
   check_list(record, expected)
+}
+
+test "a remembered move is judged like any other" with scenarios {
+  with_tool(() => {
+    pair = list_walk("  o-o\n  o-o", "step", "A at a1 a2", "A at b1 b2\n  played A a1 b1")
+    expect pair == listed([
+      "2 turns, one of 2 shortest explanations.",
+      "1. Red: ant a2 → b2 (certain, order guessed)",
+      "2. Red: ant a1 → b1 (certain, order guessed, remembered)",
+    ])
+
+    // The note doesn't say which way round the ring the jump went.
+    ring = "  o-o\n  o-o\nline a1 a2 b2 b1 a1"
+    expect list_walk(ring, "jump", "A at a1 a2 b1", "A at b2 a2 b1\n  played A a1 b2") == listed([
+      "1 turn, one of 2 shortest explanations.",
+      "1. Red: ant a1 → b2 (guess, remembered)",
+    ])
+  })
 }

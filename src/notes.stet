@@ -24,6 +24,18 @@ pub fn Notes.placed_after(self, placed: Size, move: Move) -> Size {
   if @played.get(placed) is some(line) and line.fits(move) { placed + 1 } else { placed }
 }
 
+// Says for each move whether a `played` line belongs to it.
+pub fn Notes.remembered(self, moves: [Move]) -> List<Bool> {
+  var marks = List<Bool>(), placed: Size = 0
+  for move in moves {
+    after = @placed_after(placed, move)
+    marks.push(after > placed)
+    placed = after
+  }
+
+  marks
+}
+
 pub fn Notes.is_too_few(self, turns: Size) -> Bool {
   @turns is some(range) and turns < range.fewest
 }

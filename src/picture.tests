@@ -102,11 +102,14 @@ fn check_dashes_show(trails: [Trail]) {
 fn check_caption(game: Game, row: [Text], count: Int, turn: Turn) {
   side = game.sides[game.piece(turn.move.symbol).side]
   expect row[0] == "{count}" and row[1] == "{side.name}: {wording.move_words(game, turn.move)}"
-  expect row[2].cut_text(" · ").0 == match turn.certainty {
+  verdict = match turn.certainty {
     :certain => "certain"
     :certain_in_some_order => "certain, order guessed"
     :guess => "guess"
   }
+
+  expect row[2].cut_text(" · ").0
+    == verdict + (if turn.is_remembered { ", remembered" } else { "" })
 }
 
 // The piece travels along its trail, each one that it captures is lifted, and no other stirs.
@@ -154,7 +157,13 @@ test "the SVG of a random playtest shows its snapshots, moves and cuts, and noth
   seed: u32,
 ) {
   var rng = random.new(seed)
-  var playtest = model.random_world(edit rng).playtest(edit rng)
+  world = model.random_world(edit rng)
+  var playtest = if each(false, true) {
+    world.remembered_playtest(edit rng)
+  } else {
+    world.playtest(edit rng)
+  }
+
   for index, edit snapshot in playtest.snapshots { snapshot.label = "Shot {index}" }
   check_picture(replay.infer(playtest, Limits { turns: 4, effort: 100_000 }))
 }

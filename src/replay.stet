@@ -10,7 +10,7 @@ import ./search { Findings, Limits, Link }
 import ./stories { Passage }
 import ./turn_order { Choice }
 
-pub data Turn { move: Move, certainty: Certainty }
+pub data Turn { move: Move, certainty: Certainty, is_remembered: Bool = false }
 
 pub data Explanation {
   first: SideIndex,
@@ -80,7 +80,10 @@ fn explain_gaps(record: Record, limits: Limits) -> List<Gap> {
 
   choices = turn_order.settle(findings.map(found => found.links), record.game.sides.size)
   gaps = List.filled_by(choices.size, gap => {
-    if choices[gap] is some(choice) { return Gap.explained(explain(findings[gap], choice)) }
+    if choices[gap] is some(choice) {
+      return Gap.explained(explain(findings[gap], snapshots[gap + 1].notes, choice))
+    }
+
     appeared = appearing_piece(record.game, snapshots[gap], snapshots[gap + 1])
     Gap.cut(
       if appeared is some(symbol) {
@@ -95,7 +98,7 @@ fn explain_gaps(record: Record, limits: Limits) -> List<Gap> {
   gaps
 }
 
-fn explain(found: Findings, choice: Choice) -> Explanation {
+fn explain(found: Findings, notes: Notes, choice: Choice) -> Explanation {
   claim is_explained(found, choice, :explained(result))
 
   moves = found.routes.pick(choice.shown.start else panic("a link that's shown was found"))
@@ -109,11 +112,13 @@ fn explain(found: Findings, choice: Choice) -> Explanation {
   counted = choice.shortest.filter_map(link => link.start)
   has_unseen_rivals =
     not choice.contenders.all(link => link.start is some(start) and counted.has(start))
+  remembered = notes.remembered(moves)
   explanation = Explanation {
     first: choice.shown.first,
     turns: List.filled_by(moves.size, turn => Turn {
       move: moves[turn],
       certainty: verdicts[turn],
+      is_remembered: remembered[turn],
     }),
     count: found.routes.count(counted),
     has_unseen_rivals,

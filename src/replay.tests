@@ -189,3 +189,14 @@ test "a cut's label gives the true reason" (seed: u32) {
     }
   }
 }
+
+test "each remembered move is marked at the earliest turn that it can be" (seed: u32) {
+  var rng = random.new(seed)
+  record = model.random_world(edit rng).remembered_playtest(edit rng)
+  for index, gap in infer(record, roomy).gaps {
+    :explained(Explanation { turns, .. }) = gap else continue
+    marked = List.filled_by(turns.size, at => Int(at)).filter(at => turns[at].is_remembered)
+    played = record.snapshots[index + 1].notes.played
+    expect model.placings(played, turns.map(turn => turn.move)).sorted()[0] == marked
+  }
+}

@@ -1,7 +1,7 @@
 // Puts a replay into words, for the picture's captions and for the list of moves.
 import ./game { Game, Move }
 import ./record { Record }
-import ./replay { Cut, Explanation, Replay }
+import ./replay { Cut, Explanation, Replay, Turn }
 
 // Such as "fox d3 × d5 × f5". A capture is a cross, and any other hop is an arrow.
 pub fn move_words(game: Game, move: Move) -> Text {
@@ -19,6 +19,11 @@ pub fn capture_words(game: Game, move: Move) -> Text? {
   if captures.is_empty() { return none }
   names = captures.map(each => "{game.piece(each.symbol).name} {game.board.name(each.space)}")
   "takes {names.join(", ")}"
+}
+
+// Such as "certain, remembered".
+pub fn verdict_words(turn: Turn) -> Text {
+  "{turn.certainty.words}{if turn.is_remembered { ", remembered" } else { "" }}"
 }
 
 pub fn gap_words(record: Record, gap: Size) -> Text {
@@ -63,7 +68,7 @@ pub fn listing(replay: Replay) -> List<Text> {
           side = game.sides[game.side_after(explanation.first, at)].name
           taken = capture_words(game, turn.move).map(words => ", {words}") else ""
           lines.push(
-            "  {at + 1}. {side}: {move_words(game, turn.move)}{taken} ({turn.certainty.words})"
+            "  {at + 1}. {side}: {move_words(game, turn.move)}{taken} ({verdict_words(turn)})"
           )
         }
       }
