@@ -3,6 +3,7 @@ part proofs/moves
 
 import ./board { Jump, Space }
 import ./game { Capture, Game, Hop, Move, Piece, Rule, SideIndex, Symbol, empty }
+import ./notes { Played }
 import ./rules
 
 // The work that a search may still do, which also bounds its memory. Listing a move costs one for
@@ -89,6 +90,42 @@ fn add_moves(
   }
 }
 
+// Lists just the legal moves that fit a note, however many others there are.
+pub fn fitting_moves(
+  game: Game,
+  position: [Symbol],
+  side: SideIndex,
+  played: Played,
+  edit effort: Effort,
+) -> List<Move> {
+  claim if succeeds {
+    every move: Move {
+      result.has(move) == (rules.is_legal(game, position, side, move) and played.describes(move))
+    }
+  }
+
+  var moves = List<Move>()
+  if position[played.from] != played.symbol { return moves }
+  is_forced = game.must_capture and can_capture(game, position, side)
+  for piece in game.pieces {
+    if piece.side != side or piece.symbol != played.symbol { continue }
+    for rule in piece.rules {
+      if is_forced and not rule.manner.captures { continue }
+      moves.append(Mover { game, position, piece, rule }.retrace(played, edit effort))
+    }
+  }
+
+  moves
+}
+
+fn can_capture(game: Game, position: [Symbol], side: SideIndex) -> Bool {
+  game.pieces.any(piece => {
+    piece.side == side and piece.rules.any(rule => {
+      rule.manner.captures and Mover { game, position, piece, rule }.can_begin()
+    })
+  })
+}
+
 // One kind of piece, moving by one of its rules. `position` is as it was before the turn.
 type Mover { game: read Game, position: [Symbol], piece: read Piece, rule: read Rule }
 
@@ -135,6 +172,54 @@ fn Mover.add(self, edit moves: List<Move>, from: Space, edit effort: Effort) {
   }
 }
 
+// A path may fit several moves, since a jump round a ring can pass either way.
+fn Mover.retrace(self, played: Played, edit effort: Effort) -> List<Move> {
+  if played.stops.size > 1 and not @rule.chains { return [] }
+  var moves: List<Move> = [Move { symbol: @piece.symbol, from: played.from, hops: [] }]
+  for stop in played.stops {
+    var longer = List<Move>()
+    for move in moves {
+      for hop in @hops_after(move) {
+        if hop.to != stop { continue }
+
+        // The first way takes no more memory than its note does, so only the others cost their
+        // length.
+        effort.spend(if longer.is_empty() { 1 } else { move.hops.size + 1 })
+        longer.push(Move { symbol: move.symbol, from: move.from, hops: move.hops + [hop] })
+      }
+    }
+
+    moves = longer
+  }
+
+  must_go_on = @game.must_capture and @rule.manner.captures and @rule.chains
+  moves.filter(move => not must_go_on or @hops_after(move).is_empty())
+}
+
+fn Mover.can_begin(self) -> Bool {
+  for from, symbol in @position {
+    if symbol == @piece.symbol and not @hops_after(Move { symbol, from, hops: [] }).is_empty() {
+      return true
+    }
+  }
+
+  false
+}
+
+fn Mover.hops_after(self, move: Move) -> List<Hop> {
+  var hops = List<Hop>()
+  for exit in 0..@exit_count(move) {
+    if @hop_by(move, exit) is some(hop) { hops.push(hop) }
+  }
+
+  hops
+}
+
+inline fn Mover.exit_count(self, move: Move) -> Size {
+  exits = @game.board.exits[move.to()]
+  if @rule.manner.jumps { exits.jumps.size } else { exits.neighbors.size }
+}
+
 // Adds each move that's one hop longer, and returns whether there was any.
 inline fn Mover.extend(self, move: Move, edit longer: List<Move>, edit effort: Effort) -> Bool {
   claim if succeeds {
@@ -147,9 +232,8 @@ inline fn Mover.extend(self, move: Move, edit longer: List<Move>, edit effort: E
     result == any hop: Hop { @may_hop(move, hop) }
   }
 
-  exits = @game.board.exits[move.to()]
   var can_go_on = false
-  for exit in 0..(if @rule.manner.jumps { exits.jumps.size } else { exits.neighbors.size }) {
+  for exit in 0..@exit_count(move) {
     invariant every hop: Hop {
       if @may_hop(move, hop) and @exit_of(move, hop) < exit {
         can_go_on and any each in longer { adds(move, hop, each) }

@@ -1,5 +1,5 @@
 import random
-import ./game { Whom, play }
+import ./game { Manner, Whom, play }
 import ./model
 import ./samples { duel, grid, notation }
 
@@ -69,6 +69,57 @@ test "the moves, and what they do, match the model's" (seed: u32) {
     expect moves.size == expected.size
     for turn in expected {
       expect moves.has(turn.move) and play(position, turn.move) == turn.position
+    }
+  }
+}
+
+fn fitting(
+  game: Game,
+  position: [Symbol],
+  side: SideIndex,
+  played: Played,
+  left: Size = 10_000,
+) -> List<Move> {
+  var effort = Effort { left }
+  fitting_moves(game, position, side, played, edit effort)
+}
+
+test "a remembered chain costs one for each of its jumps, and nothing for other moves" {
+  game = duel(grid(8, 1), [step, capture_chain])
+  played = Played { symbol: 'A', from: 1, stops: [3, 5, 7] }
+  expect fitting(game, ".AB.B.B.".bytes, 0, played, 3).size == 1
+  expect fitting(game, ".AB.B.B.".bytes, 0, played, 2) fails OutOfEffort {}
+}
+
+test "a note can't get round a required capture, or stop its chain early" {
+  (stop, must_capture) = (each(0, 3), each(false, true))
+  game = duel(grid(6, 1), [step, capture_chain], must_capture)
+  expect fitting(game, ".AB.B.".bytes, 0, Played { symbol: 'A', from: 1, stops: [Space(stop)] })
+      .is_empty()
+    == must_capture
+}
+
+test "the moves that fit a note match the model's, even if it's a note of an illegal move" (
+  seed: u32,
+) {
+  var rng = random.new(seed)
+  world = model.random_world(edit rng)
+  position = world.random_position(edit rng)
+  var lax = copy world
+  lax.game.must_capture = false
+  for edit piece in lax.game.pieces {
+    piece.rules = Manner.all.map(manner => Rule { manner, whom: :anyone, chains: manner.jumps })
+  }
+
+  sides = List.filled_by(world.game.sides.size, side => SideIndex(side))
+  for board in [position, world.random_position(edit rng)] {
+    for noted in sides.flat_map(side => lax.turns(board, side)) {
+      played = model.note_of(noted.move)
+      for side in sides {
+        expected = world.turns(position, side).filter(turn => model.note_of(turn.move) == played)
+        moves = fitting(world.game, position, side, played)
+        expect moves.size == expected.size and expected.all(turn => moves.has(turn.move))
+      }
     }
   }
 }

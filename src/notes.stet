@@ -8,7 +8,7 @@ pub type TurnCount = Int where 0 <= it <= 1000
 pub data TurnRange { fewest: TurnCount, most: TurnCount }
 
 // A whole turn, in which a piece left `from` and landed on each of the `stops`.
-pub data Played { symbol: Symbol, from: Space, stops: List<Space> }
+pub data Played { symbol: Symbol, from: Space, stops: List<Space> } where stops.size > 0
 
 pub data Notes { turns: TurnRange? = none, played: List<Played> = [] }
 

@@ -2,7 +2,7 @@
 part proofs/search
 
 import ./game { Game, Move, Position, SideIndex, Symbol, play }
-import ./moves { Effort, legal_moves }
+import ./moves { Effort, fitting_moves, legal_moves }
 import ./notes { Notes }
 import ./outlook { Outlook }
 import ./record { Snapshot }
@@ -183,7 +183,8 @@ fn Explorer.explore(edit self, take state: State) -> Node? {
   claim @is_sound() and @carries_on(old self)
   claim if succeeds { is_explored(@game, @target, @routes, old state, result) }
 
-  if @notes.played.size - state.placed > state.turns_left { return none }
+  unplaced = @notes.played.size - state.placed
+  if unplaced > state.turns_left { return none }
   if state.turns_left == 0 {
     return if state.position == @target { goal } else { none }
   }
@@ -192,7 +193,12 @@ fn Explorer.explore(edit self, take state: State) -> Node? {
   if @explored.get(state) is some(known) { return known }
 
   @effort.spend(state.position.size / spaces_per_effort)
-  moves = legal_moves(@game, state.position, state.side, edit @effort)
+  moves = if unplaced == state.turns_left {
+    fitting_moves(@game, state.position, state.side, @notes.played[state.placed], edit @effort)
+  } else {
+    legal_moves(@game, state.position, state.side, edit @effort)
+  }
+
   side = @game.side_after(state.side)
   var onward = List<Edge>()
   spec legal = moves

@@ -55,7 +55,7 @@ def check(record, snapshots, *options):
         assert pieces_at(svg, hold[0]) == pieces_at(svg, hold[-1]) == expected, snapshot
 
     listing = run(record, "--list", *options).decode()
-    guesses = [verdict == "guess" for verdict in re.findall(r"^  \d+\. .*\((.*)\)$", listing, re.M)]
+    guesses = [verdict.startswith("guess") for verdict in re.findall(r"^  \d+\. .*\((.*)\)$", listing, re.M)]
     dashes = [
         {"stroke-dasharray" in path.attrib for path in trail.findall("{*}path")}
         for trail in layer(svg, "trails")
@@ -113,7 +113,34 @@ def test_endless_chains_of_jumps_are_a_cut():
     assert "gave up while trying 1 turn." in listing, listing
 
 
+def remember(moves):
+    return f"  turns {len(moves)}\n" + "".join(f"  played {move}\n" for move in moves)
+
+
+# With these 60 pieces to jump, a1 has far more chains than the effort could list.
+POSTS = [f"{'abcdefghijk'[x]}{y + 1}" for x in range(11) for y in range(11) if (x + y) % 2]
+
+
+def test_every_move_remembered_among_endless_chains():
+    rows = [[f"{column}{row}" for column in "acegik"] for row in range(1, 12, 2)]
+    snake = [name for at, row in enumerate(rows) for name in (row[::-1] if at % 2 else row)]
+    moves = [f"A {' '.join(snake)}", "B m13 m12", f"A {' '.join(snake[::-1])}", "B m12 m13"] * 250
+    snapshots = [{"A": "a1", "B": " ".join(POSTS + ["m13"])}] * 2
+    listing = check(duel(grid(13), "step\n  jump chain", snapshots) + remember(moves), snapshots)
+    assert listing.count("(certain, remembered)") == 1000, listing[:200]
+
+
+def test_every_move_remembered_among_required_captures():
+    left = [name for name in POSTS if name not in ("b1", "c2", "b3", "a2")]
+    snapshots = [{"A": "a1", "B": " ".join(names)} for names in (POSTS, left)]
+    record = "captures required\n" + duel(grid(11), "capture by jump chain", snapshots)
+    assert "(certain, remembered)" in check(record + remember(["A a1 c1 c3 a3 a1"]), snapshots)
+    assert "No explanation fits the notes." in check(record + remember(["A a1 c1"]), snapshots)
+
+
 test_examples()
 test_the_most_turns()
 test_a_long_playtest()
 test_endless_chains_of_jumps_are_a_cut()
+test_every_move_remembered_among_endless_chains()
+test_every_move_remembered_among_required_captures()
