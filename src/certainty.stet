@@ -43,17 +43,22 @@ pub fn judge(routes: Routes, starts: [Node], shown: [Move]) -> List<Certainty> {
   }
 
   is_fixed = fixed_turns(routes, starts, shown)
+
+  // A gap that its notes lengthen is mostly repeats, and each count goes through all the routes.
+  var fewest = Map<Move, Int>()
   var verdicts = List<Certainty>()
   for turn, move in shown {
     invariant verdicts.size == turn
+    invariant every known, times in fewest { is_shared(routes, starts, known, times) }
     invariant every done in 0..turn { verdicts[done] != :certain or is_fixed[done] }
     invariant every done in 0..turn {
       verdicts[done] == :guess
         or is_shared(routes, starts, shown[done], rank(shown, is_fixed, done) + 1)
     }
 
+    if not fewest.has(move) { fewest[move] = fewest_plays(routes, starts, move) }
     verdicts.push(
-      if fewest_plays(routes, starts, move) <= copies_ahead(shown, is_fixed, turn) {
+      if fewest[move] <= copies_ahead(shown, is_fixed, turn) {
         :guess
       } else if is_fixed[turn] {
         :certain
