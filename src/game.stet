@@ -39,7 +39,7 @@ pub data Rule {
   directions: List<Direction> = Direction.all,
   whom: Whom = :enemies,  // whose pieces it may jump or capture
   chains: Bool = false,   // whether one turn may have several jumps
-}
+} where manner.jumps or not chains
 
 // Whether the rule lets a piece head this way. It says nothing of what's on the board.
 pub fn Rule.allows(self, board: Board, from: Space, to: Space) -> Bool {

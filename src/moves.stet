@@ -107,9 +107,29 @@ pub fn fitting_moves(
   var moves = List<Move>()
   if position[played.from] != played.symbol { return moves }
   is_forced = game.must_capture and can_capture(game, position, side)
-  for piece in game.pieces {
+  for index, piece in game.pieces {
+    invariant every move: Move {
+      moves.has(move)
+        == (played.describes(move) and any done in game.pieces[..index] {
+          done.side == side and any rule in done.rules {
+            (rule.manner.captures or not is_forced)
+              and rules.follows(game, position, done, rule, move)
+          }
+        })
+    }
+
     if piece.side != side or piece.symbol != played.symbol { continue }
-    for rule in piece.rules {
+    spec before_piece = moves
+    for at, rule in piece.rules {
+      invariant every move: Move {
+        moves.has(move)
+          == (before_piece.has(move)
+            or (played.describes(move) and any done in piece.rules[..at] {
+              (done.manner.captures or not is_forced)
+                and rules.follows(game, position, piece, done, move)
+            }))
+      }
+
       if is_forced and not rule.manner.captures { continue }
       moves.append(Mover { game, position, piece, rule }.retrace(played, edit effort))
     }
@@ -119,6 +139,8 @@ pub fn fitting_moves(
 }
 
 fn can_capture(game: Game, position: [Symbol], side: SideIndex) -> Bool {
+  claim result == any move: Move { rules.is_move(game, position, side, true, move) }
+
   game.pieces.any(piece => {
     piece.side == side and piece.rules.any(rule => {
       rule.manner.captures and Mover { game, position, piece, rule }.can_begin()
@@ -174,31 +196,65 @@ fn Mover.add(self, edit moves: List<Move>, from: Space, edit effort: Effort) {
 
 // A path may fit several moves, since a jump round a ring can pass either way.
 fn Mover.retrace(self, played: Played, edit effort: Effort) -> List<Move> {
+  proved require @position.get(played.from) == @piece.symbol and played.symbol == @piece.symbol
+  claim if succeeds {
+    every move: Move {
+      result.has(move) == (@follows(move) and played.describes(move))
+    }
+  }
+
   if played.stops.size > 1 and not @rule.chains { return [] }
   var moves: List<Move> = [Move { symbol: @piece.symbol, from: played.from, hops: [] }]
-  for stop in played.stops {
-    var longer = List<Move>()
-    for move in moves {
-      for hop in @hops_after(move) {
-        if hop.to != stop { continue }
+  for at, stop in played.stops {
+    invariant every move: Move { moves.has(move) == @has_retraced(played, at, move) }
 
-        // The first way takes no more memory than its note does, so only the others cost their
-        // length.
-        effort.spend(if longer.is_empty() { 1 } else { move.hops.size + 1 })
-        longer.push(Move { symbol: move.symbol, from: move.from, hops: move.hops + [hop] })
-      }
-    }
-
-    moves = longer
+    proof one_stop_more(self, played, at, moves)
+    moves = @extend_to(moves, stop, edit effort)
   }
 
   must_go_on = @game.must_capture and @rule.manner.captures and @rule.chains
   moves.filter(move => not must_go_on or @hops_after(move).is_empty())
 }
 
+// Returns each move that's one hop longer than one of these, and lands on `stop`.
+fn Mover.extend_to(self, moves: [Move], stop: Space, edit effort: Effort) -> List<Move> {
+  claim if succeeds {
+    every each: Move { result.has(each) == @goes_on_to(moves, stop, each) }
+  }
+
+  var longer = List<Move>()
+  for index, move in moves {
+    invariant every each: Move { longer.has(each) == @goes_on_to(moves[..index], stop, each) }
+
+    spec had = longer
+    hops = @hops_after(move)
+    for at, hop in hops {
+      invariant every each: Move {
+        longer.has(each)
+          == (had.has(each)
+            or any done in hops[..at] { done.to == stop and adds(move, done, each) })
+      }
+
+      if hop.to != stop { continue }
+
+      // The first way takes no more memory than its note does, so only the others cost their
+      // length.
+      effort.spend(if longer.is_empty() { 1 } else { move.hops.size + 1 })
+      longer.push(Move { symbol: move.symbol, from: move.from, hops: move.hops + [hop] })
+    }
+  }
+
+  longer
+}
+
 fn Mover.can_begin(self) -> Bool {
+  claim result == any move: Move { @follows(move) }
+
   for from, symbol in @position {
-    if symbol == @piece.symbol and not @hops_after(Move { symbol, from, hops: [] }).is_empty() {
+    invariant every move: Move { move.from >= from or not @follows(move) }
+
+    if symbol == @piece.symbol and @hops_after(Move { symbol, from, hops: [] }) is [hop, ..] {
+      proof can_finish(self, Move { symbol, from, hops: [hop] })
       return true
     }
   }
@@ -207,8 +263,15 @@ fn Mover.can_begin(self) -> Bool {
 }
 
 fn Mover.hops_after(self, move: Move) -> List<Hop> {
+  claim every hop: Hop { result.has(hop) == @may_hop(move, hop) }
+
   var hops = List<Hop>()
   for exit in 0..@exit_count(move) {
+    invariant every hop in hops { @may_hop(move, hop) }
+    invariant every hop: Hop {
+      if @may_hop(move, hop) and @exit_of(move, hop) < exit { hops.has(hop) }
+    }
+
     if @hop_by(move, exit) is some(hop) { hops.push(hop) }
   }
 

@@ -36,6 +36,7 @@ pub type Replay { pub readonly record: Record, pub readonly gaps: List<Gap> }
 pub fn infer(take record: Record, limits: Limits) -> Replay {
   claim is_faithful(result.record, result.gaps)
   claim identical(result.record, old record) and stories.is_truthful(result.record, result.gaps)
+  claim stories.keeps_to_notes(result.record, result.gaps)
 
   gaps = explain_gaps(record, limits)
   if not is_faithful(record, gaps) { panic("the search proposed a replay that breaks the rules") }
@@ -71,7 +72,7 @@ fn is_faithful(record: Record, gaps: [Gap]) -> Bool {
 }
 
 fn explain_gaps(record: Record, limits: Limits) -> List<Gap> {
-  claim stories.is_truthful(record, result)
+  claim stories.is_truthful(record, result) and stories.keeps_to_notes(record, result)
 
   snapshots = record.snapshots
   findings = List.filled_by(snapshots.size - 1, gap => {
@@ -95,11 +96,12 @@ fn explain_gaps(record: Record, limits: Limits) -> List<Gap> {
   })
 
   proof all_stretches_hold(record, findings, choices, gaps)
+  proof all_notes_hold(record, findings, choices, gaps)
   gaps
 }
 
 fn explain(found: Findings, notes: Notes, choice: Choice) -> Explanation {
-  claim is_explained(found, choice, :explained(result))
+  claim is_explained(found, choice, :explained(result)) and is_marked(notes, :explained(result))
 
   moves = found.routes.pick(choice.shown.start else panic("a link that's shown was found"))
   verdicts = if choice.contenders.any(link => link.start is none) {
@@ -126,6 +128,7 @@ fn explain(found: Findings, notes: Notes, choice: Choice) -> Explanation {
 
   prove stories.moves_of(:explained(explanation)) == moves
   prove stories.verdicts_of(:explained(explanation)) == verdicts
+  prove stories.marks_of(:explained(explanation)) == remembered
   explanation
 }
 

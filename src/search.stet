@@ -3,7 +3,7 @@ part proofs/search
 
 import ./game { Game, Move, Position, SideIndex, Symbol, play }
 import ./moves { Effort, fitting_moves, legal_moves }
-import ./notes { Notes }
+import ./notes { Notes, earliest_will_do }
 import ./outlook { Outlook }
 import ./record { Snapshot }
 import ./routes { Edge, Node, Routes, goal }
@@ -103,9 +103,11 @@ pub fn search(game: Game, before: Snapshot, after: Snapshot, limits: Limits) -> 
     }
   }
 
+  spec tried = links
+
   // A way that's longer than the notes allow isn't beyond the limits. It didn't happen.
   links.retain(link => not after.notes.is_too_many(link.turns))
-  proof right_links_are_complete(game, before, after, untried, Findings {
+  proof right_links_are_complete(game, before, after, untried, tried, Findings {
     routes: explorer.routes,
     links,
     stopped_at,
@@ -155,17 +157,18 @@ type Explorer {
 }
 
 fn Explorer.try_links(edit self, edit links: List<Link>, position: [Symbol], turns: Size) {
-  proved require @is_sound() and are_right(@game, @target, @routes, position, links)
+  proved require @is_sound() and are_right(@game, @target, @notes, @routes, position, links)
   claim @is_sound() and @carries_on(old self)
-  claim are_right(@game, @target, @routes, position, links) and has_same_sides(old links, links)
+  claim are_right(@game, @target, @notes, @routes, position, links)
+    and has_same_sides(old links, links)
 
   for at in 0..links.size {
-    invariant are_right(@game, @target, @routes, position, links)
+    invariant are_right(@game, @target, @notes, @routes, position, links)
       and has_same_sides(old links, links)
 
     var link = links[at]
     if link.start is not none or link.turns != turns { continue }
-    proof stay_right(@game, @target, @routes, position, links)
+    proof stay_right(@game, @target, @notes, @routes, position, links)
     if not @notes.is_too_few(turns) {
       link.start = @explore(State { position, side: link.first, turns_left: turns })
     }
@@ -179,9 +182,13 @@ fn Explorer.try_links(edit self, edit links: List<Link>, position: [Symbol], tur
 // Returns the node for all the ways to reach the target in exactly the turns that are left, and
 // to play the remembered moves that are left.
 fn Explorer.explore(edit self, take state: State) -> Node? {
-  proved require @is_sound() and state.side < @game.sides.size
+  proved require @is_sound()
+    and state.side < @game.sides.size
+    and state.placed <= @notes.played.size
   claim @is_sound() and @carries_on(old self)
-  claim if succeeds { is_explored(@game, @target, @routes, old state, result) }
+  claim if succeeds {
+    is_explored(@game, @target, @notes, @routes, old state, result)
+  }
 
   unplaced = @notes.played.size - state.placed
   if unplaced > state.turns_left { return none }
@@ -204,7 +211,7 @@ fn Explorer.explore(edit self, take state: State) -> Node? {
   spec legal = moves
   for at, move in take moves {
     invariant @is_sound() and @carries_on(old self)
-    invariant are_onward(@game, @target, @routes, state, legal[..at], onward)
+    invariant are_onward(@game, @target, @notes, @routes, state, legal[..at], onward)
 
     later = State {
       position: play(state.position, move),
@@ -219,6 +226,7 @@ fn Explorer.explore(edit self, take state: State) -> Node? {
     proof one_move_more(
       @game,
       @target,
+      @notes,
       earlier,
       @routes,
       state,
@@ -235,11 +243,11 @@ fn Explorer.explore(edit self, take state: State) -> Node? {
   // allow(slow-guard): each edge is checked once, which costs far less than finding it did.
   node: Node? = if onward.is_empty() { none } else { @routes.add(onward) }
   proof {
-    all_moves_tried(@game, @target, explored, @routes, state, legal, edges, node)
+    all_moves_tried(@game, @target, @notes, explored, @routes, state, legal, edges, node)
     prove every known, start in @explored {
-      is_explored(@game, @target, @routes, known, start)
+      is_explored(@game, @target, @notes, @routes, known, start)
     } by {
-      stays_explored(@game, @target, explored, @routes, known, start)
+      stays_explored(@game, @target, @notes, explored, @routes, known, start)
     }
   }
 

@@ -17,6 +17,15 @@ pub spec fn is_truthful(record: Record, gaps: [Gap]) -> Bool {
   }
 }
 
+// A gap that isn't cut takes a number of turns that its notes allow, and has each remembered move,
+// in order and marked as remembered.
+pub spec fn keeps_to_notes(record: Record, gaps: [Gap]) -> Bool {
+  gaps.size == record.snapshots.size - 1 and every at, gap in gaps {
+    notes = record.snapshots[at + 1].notes
+    gap is :cut(_) or (notes.fit(moves_of(gap)) and notes.are_marked(moves_of(gap), marks_of(gap)))
+  }
+}
+
 pub spec fn is_between_cuts(gaps: [Gap], from: Int, to: Int) -> Bool {
   0 <= from < to <= gaps.size
     and (every at in from..to { gaps[at] is :explained(_) })
@@ -42,8 +51,8 @@ pub spec fn agrees(rival: [Passage], stretch: [Gap]) -> Bool {
   }
 }
 
-// Whether it passes through each snapshot from this one on, by legal moves and with the sides
-// taking turns.
+// Whether it passes through each snapshot from this one on, by legal moves that fit the notes, and
+// with the sides taking turns.
 pub spec fn is_story(record: Record, from: Int, story: [Passage]) -> Bool {
   0 <= from
     and from + story.size < record.snapshots.size
@@ -86,4 +95,8 @@ pub spec fn moves_of(gap: Gap) -> List<Move> {
 
 pub spec fn verdicts_of(gap: Gap) -> List<Certainty> {
   if gap is :explained(each) { each.turns.map(turn => turn.certainty) } else { [] }
+}
+
+pub spec fn marks_of(gap: Gap) -> List<Bool> {
+  if gap is :explained(each) { each.turns.map(turn => turn.is_remembered) } else { [] }
 }

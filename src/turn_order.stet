@@ -64,11 +64,17 @@ pub spec fn are_settled(gaps: [List<Link>], choices: [Choice?]) -> Bool {
 // Takes each gap's links. A gap that has to be cut gets none.
 pub fn settle(gaps: [List<Link>], side_count: Size) -> List<Choice?> {
   claim result.size == gaps.size and are_settled(gaps, result)
+  claim every at, choice in result {
+    if choice is some(each) { gaps[at].has(each.shown) }
+  }
 
   found = gaps.map(links => links.filter(link => link.start is not none))
   var choices = List<Choice?>()
   while choices.size < gaps.size {
     invariant choices.size == 0 or choices.size == gaps.size or choices[choices.size - 1] is none
+    invariant every at, choice in choices {
+      if choice is some(each) { at < gaps.size and gaps[at].has(each.shown) }
+    }
 
     spec earlier = choices
     from = choices.size

@@ -55,3 +55,89 @@ spec fn one_hop_more(mover: Mover, start: Move, move: Move) -> Move {
 
   Move { ..move, hops: move.hops[..start.hops.size + 1] }
 }
+
+// Whether the move is under way, and has made just this many of the note's stops.
+spec fn Mover.has_retraced(self, played: Played, stops: Int, move: Move) -> Bool {
+  @has_begun(played.from, move)
+    and move.hops.size == stops
+    and every at, hop in move.hops { played.stops.get(at) == hop.to }
+}
+
+spec fn Mover.goes_on_to(self, moves: [Move], stop: Space, longer: Move) -> Bool {
+  longer.hops.last()?.to == stop and any move in moves { @is_next(move, longer) }
+}
+
+proof fn stays_under_way(mover: Mover, move: Move, longer: Move) {
+  require mover.has_begun(move.from, move), mover.is_next(move, longer)
+  claim mover.has_begun(move.from, longer)
+}
+
+proof fn one_stop_more(mover: Mover, played: Played, at: Int, moves: [Move]) {
+  require 0 <= at < played.stops.size
+  require every move: Move { moves.has(move) == mover.has_retraced(played, at, move) }
+  claim every move: Move {
+    mover.goes_on_to(moves, played.stops[at], move) == mover.has_retraced(played, at + 1, move)
+  } by {
+    prove every shorter in moves {
+      if mover.is_next(shorter, move) and move.hops.last()?.to == played.stops[at] {
+        mover.has_retraced(played, at + 1, move)
+      }
+    } by {
+      prove moves.has(shorter) and mover.has_retraced(played, at, shorter)
+      stays_under_way(mover, shorter, move)
+    }
+
+    if mover.has_retraced(played, at + 1, move) {
+      shorter = Move { ..move, hops: move.hops[..at] }
+      prove mover.has_retraced(played, at, shorter) and mover.is_next(shorter, move)
+    }
+  }
+}
+
+// How many other pieces are still on the first so many spaces.
+spec fn Mover.pieces_left(self, move: Move, spaces: Int) -> Int {
+  decreases spaces
+  claim 0 <= result <= max(spaces, 0) - Int(move.from < spaces)
+
+  if spaces <= 0 { return 0 }
+  @pieces_left(move, spaces - 1)
+    + Int(rules.left_on(@position, move.from, move.hops, spaces - 1) != empty)
+}
+
+proof fn one_piece_fewer(mover: Mover, move: Move, hop: Hop, longer: Move, spaces: Int) {
+  spec taken = hop.over else hop.to
+
+  require adds(move, hop, longer), hop.capture?.space == taken
+  require rules.left_on(mover.position, move.from, move.hops, taken) != empty
+  decreases spaces
+
+  claim mover.pieces_left(longer, spaces) == mover.pieces_left(move, spaces) - Int(taken < spaces)
+
+  if spaces > 0 { one_piece_fewer(mover, move, hop, longer, spaces - 1) }
+}
+
+// A chain that has to go on takes a piece with each jump, so it ends.
+proof fn can_finish(mover: Mover, move: Move) {
+  require mover.has_begun(move.from, move)
+  require move.hops.size == 1 or (move.hops.size > 1 and mover.rule.chains)
+  require move.hops.size + mover.pieces_left(move, mover.position.size) <= mover.position.size
+  decreases mover.pieces_left(move, mover.position.size)
+  claim any finished: Move { mover.follows(finished) }
+
+  if not mover.follows(move) {
+    prove every hop: Hop {
+      if mover.may_hop(move, hop) {
+        any finished: Move { mover.follows(finished) }
+      }
+    } by {
+      longer = Move { ..move, hops: move.hops + [hop] }
+      unfold rules.may_hop(
+        mover.game, mover.position, mover.piece, mover.rule, move.from, move.hops, hop,
+      )
+      prove mover.rule.manner == :capture_by_jump
+      stays_under_way(mover, move, longer)
+      one_piece_fewer(mover, move, hop, longer, mover.position.size)
+      can_finish(mover, longer)
+    }
+  }
+}

@@ -16,6 +16,11 @@ spec fn is_explained(found: Findings, choice: Choice, gap: Gap) -> Bool {
       or (explanation.has_unseen_rivals and every verdict in verdicts { verdict == :guess }))
 }
 
+spec fn is_marked(notes: Notes, gap: Gap) -> Bool {
+  moves = stories.moves_of(gap)
+  not notes.fit(moves) or notes.are_marked(moves, stories.marks_of(gap))
+}
+
 spec fn is_searched(record: Record, gap: Int, found: Findings) -> Bool {
   0 <= gap < record.snapshots.size - 1
     and found.are_complete(record.game, record.snapshots[gap], record.snapshots[gap + 1])
@@ -100,6 +105,24 @@ proof fn all_stretches_hold(record: Record, findings: [Findings], choices: [Choi
       gaps[from..to],
     )
   }
+}
+
+proof fn all_notes_hold(record: Record, findings: [Findings], choices: [Choice?], gaps: [Gap]) {
+  require gaps.size == record.snapshots.size - 1,
+    findings.size == gaps.size,
+    choices.size == gaps.size
+  require every at in 0..gaps.size { is_searched(record, at, findings[at]) }
+  require every at in 0..gaps.size {
+    if choices[at] is some(choice) {
+      findings[at].links.has(choice.shown)
+        and is_explained(findings[at], choice, gaps[at])
+        and is_marked(record.snapshots[at + 1].notes, gaps[at])
+    } else {
+      gaps[at] is :cut(_)
+    }
+  }
+
+  claim stories.keeps_to_notes(record, gaps)
 }
 
 proof fn stretch_holds(
