@@ -223,9 +223,7 @@ fn Mover.extend_to(self, moves: [Move], stop: Space, edit effort: Effort) -> Lis
   }
 
   var longer = List<Move>()
-  for index, move in moves {
-    invariant every each: Move { longer.has(each) == @goes_on_to(moves[..index], stop, each) }
-
+  for move in moves {
     spec had = longer
     hops = @hops_after(move)
     for at, hop in hops {
@@ -267,7 +265,6 @@ fn Mover.hops_after(self, move: Move) -> List<Hop> {
 
   var hops = List<Hop>()
   for exit in 0..@exit_count(move) {
-    invariant every hop in hops { @may_hop(move, hop) }
     invariant every hop: Hop {
       if @may_hop(move, hop) and @exit_of(move, hop) < exit { hops.has(hop) }
     }

@@ -123,7 +123,6 @@ fn untried_links(game: Game, before: Snapshot, after: Snapshot) -> List<Link> {
   var links = List<Link>()
   for first in 0..game.sides.size {
     for turns in 0..game.sides.size {
-      invariant has_every_pair(game, before, after, links, first)
       invariant every side: SideIndex {
         if fits(game, before, after, first, side)
             and (first <= side < first + turns or side + game.sides.size < first + turns) {
@@ -163,9 +162,6 @@ fn Explorer.try_links(edit self, edit links: List<Link>, position: [Symbol], tur
     and has_same_sides(old links, links)
 
   for at in 0..links.size {
-    invariant are_right(@game, @target, @notes, @routes, position, links)
-      and has_same_sides(old links, links)
-
     var link = links[at]
     if link.start is not none or link.turns != turns { continue }
     proof stay_right(@game, @target, @notes, @routes, position, links)
@@ -211,6 +207,8 @@ fn Explorer.explore(edit self, take state: State) -> Node? {
   spec legal = moves
   for at, move in take moves {
     invariant @is_sound() and @carries_on(old self)
+
+    // The edges so far have just the ways to finish that begin with a move that's been tried.
     invariant are_onward(@game, @target, @notes, @routes, state, legal[..at], onward)
 
     later = State {
@@ -246,8 +244,6 @@ fn Explorer.explore(edit self, take state: State) -> Node? {
     all_moves_tried(@game, @target, @notes, explored, @routes, state, legal, edges, node)
     prove every known, start in @explored {
       is_explored(@game, @target, @notes, @routes, known, start)
-    } by {
-      stays_explored(@game, @target, @notes, explored, @routes, known, start)
     }
   }
 

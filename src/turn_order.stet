@@ -72,9 +72,6 @@ pub fn settle(gaps: [List<Link>], side_count: Size) -> List<Choice?> {
   var choices = List<Choice?>()
   while choices.size < gaps.size {
     invariant choices.size == 0 or choices.size == gaps.size or choices[choices.size - 1] is none
-    invariant every at, choice in choices {
-      if choice is some(each) { at < gaps.size and gaps[at].has(each.shown) }
-    }
 
     spec earlier = choices
     from = choices.size
@@ -170,6 +167,7 @@ fn Tally.new(gaps: [List<Link>], side_count: Size) -> Tally {
   for done in 0..gaps.size {
     invariant before.size == done + 1 and after.size == done + 1
 
+    // The totals are carried in from both ends at once.
     invariant every at in 0..done { is_carried(before[at], gaps[at], :forward, before[at + 1]) }
     invariant every at in 0..done {
       is_carried(after[at], gaps[gaps.size - 1 - at], :backward, after[at + 1])

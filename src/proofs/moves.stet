@@ -67,11 +67,6 @@ spec fn Mover.goes_on_to(self, moves: [Move], stop: Space, longer: Move) -> Bool
   longer.hops.last()?.to == stop and any move in moves { @is_next(move, longer) }
 }
 
-proof fn stays_under_way(mover: Mover, move: Move, longer: Move) {
-  require mover.has_begun(move.from, move), mover.is_next(move, longer)
-  claim mover.has_begun(move.from, longer)
-}
-
 proof fn one_stop_more(mover: Mover, played: Played, at: Int, moves: [Move]) {
   require 0 <= at < played.stops.size
   require every move: Move { moves.has(move) == mover.has_retraced(played, at, move) }
@@ -82,9 +77,6 @@ proof fn one_stop_more(mover: Mover, played: Played, at: Int, moves: [Move]) {
       if mover.is_next(shorter, move) and move.hops.last()?.to == played.stops[at] {
         mover.has_retraced(played, at + 1, move)
       }
-    } by {
-      prove moves.has(shorter) and mover.has_retraced(played, at, shorter)
-      stays_under_way(mover, shorter, move)
     }
 
     if mover.has_retraced(played, at + 1, move) {
@@ -131,11 +123,7 @@ proof fn can_finish(mover: Mover, move: Move) {
       }
     } by {
       longer = Move { ..move, hops: move.hops + [hop] }
-      unfold rules.may_hop(
-        mover.game, mover.position, mover.piece, mover.rule, move.from, move.hops, hop,
-      )
       prove mover.rule.manner == :capture_by_jump
-      stays_under_way(mover, move, longer)
       one_piece_fewer(mover, move, hop, longer, mover.position.size)
       can_finish(mover, longer)
     }

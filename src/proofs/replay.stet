@@ -93,7 +93,6 @@ proof fn all_stretches_hold(record: Record, findings: [Findings], choices: [Choi
       if stories.is_between_cuts(gaps, from, to) { stories.holds_up(record, from, gaps[from..to]) }
     }
   } by {
-    prove turn_order.is_stretch(choices, from, to)
     turn_order.uncut_keeps_places(choices[from..to])
     prove findings.map(found => found.links)[from..to]
       == findings[from..to].map(found => found.links)
