@@ -1,7 +1,9 @@
 # Notes
 
 ## Open questions about the spec
-None.
+- Does any game of yours have a chain with 18 or more jumps that could each pass either of two
+  pieces, as on a string of four-space rings? One `played` line then stands for over 260,000 moves,
+  which use up the default effort even if every move is given. Today that needs a higher `--effort`.
 
 ## Rules that must always hold
 1. Every move that I'm shown is legal by my rules, and the sides take turns, across snapshots too.

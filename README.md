@@ -19,7 +19,7 @@ between, and draws them as an animated SVG that plays in a browser.
 |-|-|
 | `-o FILE` | Save to a file, and don't print. |
 | `--list` | List the moves as text, in place of the SVG. |
-| `--turns N` | The most turns between two snapshots, counting every side's. It's 10 by default, and at most 1,000. |
+| `--turns N` | The most turns between two snapshots, counting every side's. It's 10 by default, and at most 1,000. A `turns` note replaces it for one gap. |
 | `--effort N` | About how many steps and jumps to try in each gap. A hard gap that uses up the default of 5000000 takes a few seconds, and up to a few hundred MB. It takes longer with hundreds of pieces, and the memory of gaps with very many explanations adds up. |
 
 Name the record `-` to read standard input. The exit code is 0 for a replay, even one with cuts, 1
@@ -106,11 +106,77 @@ to go on while it can.
 one, or list the pieces with `at`. If you know whose turn it was, add `next SIDE`, which can speed up
 the search and make more moves certain.
 
+## What you remember of a gap
+
+Two notes describe the gap that ends at a snapshot. They go anywhere among its lines, so long as it
+isn't the first snapshot.
+
+| Note | Meaning |
+|-|-|
+| `turns N` or `turns N to M` | The gap took that many turns, counting every side's. Both ends are included, and the numbers run from 0 to 1000. It replaces `--turns` for that gap. A snapshot has at most one. |
+| `played LETTER SPACE SPACE ...` | In one turn, a piece of that kind started on the first space, landed on each of the others, and stopped. It fits whatever the move captured, but never just part of a chain. |
+
+Several `played` lines are different turns, in the order written, and other turns may come before,
+between and after them. Without its notes, this record comes back as two turns:
+
+    title The long way round
+
+    board
+      o-o-o-o
+      | | | |
+      o-o-o-o
+
+    side Geese white
+    side Fox orange
+
+    piece G goose of Geese
+      step
+    piece F fox of Fox
+      step
+      capture by jump chain
+
+    snapshot Start
+      . . . G
+      F . G .
+
+    snapshot First blood
+      turns 6
+      played G c1 c2
+      played F a1 c1
+      . . . G
+      . . F .
+
+With them, `--list` prints:
+
+    The long way round
+
+    Start → First blood
+      6 turns, one of 4 shortest explanations.
+      1. Geese: goose c1 → c2 (certain, remembered)
+      2. Fox: fox a1 → b1 (guess)
+      3. Geese: goose c2 → b2 (guess)
+      4. Fox: fox b1 → a1 (guess)
+      5. Geese: goose b2 → b1 (guess)
+      6. Fox: fox a1 × c1, takes goose b1 (certain, remembered)
+
+Only the explanations that fit your notes count toward "shortest" and "certain". So a note can
+lengthen its gap, make guesses certain, or settle the turn order in other gaps. Each `played` line
+marks the earliest turn that it can as `remembered`. Notes that no legal play fits make a cut, such as
+"No explanation fits the notes."
+
+**A count far above the shortest can use up the effort,** since spare turns can be spent in so many
+ways. The gap is then cut, or its moves may all be guesses. Add more `played` lines, or raise
+`--effort`. If you give `turns N` and all N moves, the search tries no others, so the default is enough,
+unless many of their jumps could each have passed either of two pieces, as round a ring of four.
+
 ## How sure is it?
 
 **Proved,** for any board, rules, snapshots and limits. Here an explanation covers a whole stretch of
-snapshots between cuts. So if higher limits explain a cut, even certain moves beside it may change.
+snapshots between cuts, and fits its notes. So if higher limits explain a cut, even certain moves
+beside it may change.
 - Every move is legal, the sides take turns, and the moves pass exactly through each snapshot.
+- A gap that isn't cut takes a number of turns that its `turns` note allows, and has each `played`
+  move in order. Each is marked as remembered at the earliest turn that it can be, and no other is.
 - No move is marked certain unless every shortest explanation plays it in that gap, even one beyond
   the search's limits. If its order isn't guessed, they all play it at that turn. If it's marked
   certain twice in a gap, they all play it at least twice.
@@ -119,7 +185,8 @@ snapshots between cuts. So if higher limits explain a cut, even certain moves be
 - Playing a move puts the piece on its last space, empties the spaces that it left or captured on,
   and changes nothing else.
 
-src/stories.stet states the first three, and src/rules.stet says what a legal move is.
+src/stories.stet states the first four. src/rules.stet says what a legal move is, and src/notes.stet
+what it is to fit the notes.
 
 **Where the proofs stop.** They begin with the record as it was read, with each space's neighbors and
 jumps, and end with the moves and their verdicts. Reading the text, and drawing or listing the result,
@@ -135,6 +202,8 @@ stop with no replay.
   boards have diagonals, missing spaces and links, rings and bent lines. This covers each space's
   neighbors and jumps, the legal moves, the referee, the count of explanations, that moves aren't
   called guesses needlessly, and that a gap is cut only when it has to be, with the true reason.
+  The games are tried without notes, and with notes of which some are wrong.
+- That the default effort is enough for 1,000 remembered turns among 62 pieces, with long chains.
 - The captions, on every record of three snapshots of a tiny game. If it has no cut, higher limits
   change no gap's number of turns or explanations, unless its caption says that other ways are open.
 - The SVG, read back at each moment that an animation begins or ends: where pieces rest, travel and

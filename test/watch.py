@@ -3,6 +3,7 @@
 import os
 import re
 import subprocess
+import textwrap
 import xml.etree.ElementTree as tree
 from pathlib import Path
 
@@ -92,6 +93,13 @@ def test_examples():
     ])
 
 
+def test_the_notes_in_the_readme():
+    readme = (EXAMPLES.parent / "README.md").read_text(encoding="utf-8")
+    blocks = re.findall(r"^    (?:title )?The long way round\n(?:\n*    .*\n)+", readme, re.M)
+    record, listing = map(textwrap.dedent, blocks)
+    assert check(record, [{"F": "a1", "G": "c1 d2"}, {"F": "c1", "G": "d2"}]) == listing
+
+
 def test_the_most_turns():
     spaces = "".join(f"space s{x} {x} 0\n" for x in range(1002))
     board = spaces + "line " + " ".join(f"s{x}" for x in range(1002)) + "\n"
@@ -139,6 +147,7 @@ def test_every_move_remembered_among_required_captures():
 
 
 test_examples()
+test_the_notes_in_the_readme()
 test_the_most_turns()
 test_a_long_playtest()
 test_endless_chains_of_jumps_are_a_cut()
