@@ -1,9 +1,14 @@
 # Notes
 
 ## Open questions about the spec
-- Does any game of yours have a chain with 18 or more jumps that could each pass either of two
-  pieces, as on a string of four-space rings? One `played` line then stands for over 260,000 moves,
-  which use up the default effort even if every move is given. Today that needs a higher `--effort`.
+- You asked for every `guess, remembered` to become certain. In two cases that could break rule 3, so
+  the move is still a dashed `guess, remembered`. Would you rather change rule 3?
+  - A `played` line gives only the path. The move that's shown also says what it jumped and captured,
+    and another explanation may follow that path round the other side of a ring, or take another kind
+    of piece, or none. Should the path be called certain anyway, or should a note be able to say more?
+  - The same move is shown at a turn that you didn't remember too, and is certain there, but some
+    explanation doesn't play it that often. Should the remembered turn be the certain one instead? You
+    asked for the other to keep its verdict.
 
 ## Rules that must always hold
 1. Every move that I'm shown is legal by my rules, and the sides take turns, across snapshots too.
@@ -39,8 +44,13 @@
 - A move that's shown twice in a gap is certain only as many times as every explanation has it.
 - A side with no legal move, or no pieces left, ends the game.
 - Two equal snapshots take no turns, unless the turn order or the gap's notes need some.
-- A remembered move is judged like any other. So it's `(guess, remembered)` if the limits leave other
-  ways open, or if its path could have jumped or captured something else.
+- A remembered move that would be a guess is `certain, order guessed, remembered`, and is drawn and
+  counted as certain, wherever rule 3 allows. That changes no other verdict, and no gap's summary.
+- Where the limits leave a gap's own explanations unseen, a remembered move stays a guess if its piece's
+  rules let it follow the same path over another space, or with other captures. Only a kind of which
+  the later snapshot has fewer counts as one that might be captured.
+- A remembered chain with 18 or more jumps that could each pass either of two pieces may need a higher
+  `--effort`, even if every move is given.
 - A gap with a `turns` note still says that other ways are open if its effort runs out, or if the
   limits of another gap leave its turn order open.
 - If the effort runs out before a note is found not to fit, the cut says that the search gave up.
