@@ -57,6 +57,18 @@ pub fn Game.piece(self, symbol: Symbol) -> read Piece {
   @pieces.first_where(piece => piece.symbol == symbol) else panic("every symbol is declared")
 }
 
+// Whether the rule lets the piece jump or capture what's on a space.
+pub fn Game.may_target(self, piece: Piece, rule: Rule, symbol: Symbol) -> Bool {
+  claim result == rules.may_target(self, piece, rule, symbol)
+
+  if symbol == empty { return false }
+  match rule.whom {
+    :friends => @piece(symbol).side == piece.side
+    :enemies => @piece(symbol).side != piece.side
+    :anyone => true
+  }
+}
+
 pub fn Game.has_distinct_symbols(self) -> Bool {
   every index, piece in @pieces {
     piece.symbol != empty and every other in 0..index { @pieces[other].symbol != piece.symbol }

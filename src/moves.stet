@@ -355,13 +355,4 @@ fn Mover.symbol_during(self, move: Move, space: Space) -> Symbol {
 
 fn Mover.may_head(self, from: Space, to: Space) -> Bool { @rule.allows(@game.board, from, to) }
 
-fn Mover.may_target(self, symbol: Symbol) -> Bool {
-  claim result == rules.may_target(@game, @piece, @rule, symbol)
-
-  if symbol == empty { return false }
-  match @rule.whom {
-    :friends => @game.piece(symbol).side == @piece.side
-    :enemies => @game.piece(symbol).side != @piece.side
-    :anyone => true
-  }
-}
+fn Mover.may_target(self, symbol: Symbol) -> Bool { @game.may_target(@piece, @rule, symbol) }

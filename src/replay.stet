@@ -4,6 +4,7 @@ part proofs/replay
 import ./certainty { Certainty }
 import ./game { Game, Move, SideIndex, Symbol, play }
 import ./notes { Notes }
+import ./recall
 import ./record { Record, Snapshot }
 import ./referee
 import ./search { Findings, Limits, Link }
@@ -82,7 +83,7 @@ fn explain_gaps(record: Record, limits: Limits) -> List<Gap> {
   choices = turn_order.settle(findings.map(found => found.links), record.game.sides.size)
   gaps = List.filled_by(choices.size, gap => {
     if choices[gap] is some(choice) {
-      return Gap.explained(explain(findings[gap], snapshots[gap + 1].notes, choice))
+      return Gap.explained(explain(record, gap, findings[gap], choice))
     }
 
     appeared = appearing_piece(record.game, snapshots[gap], snapshots[gap + 1])
@@ -100,12 +101,15 @@ fn explain_gaps(record: Record, limits: Limits) -> List<Gap> {
   gaps
 }
 
-fn explain(found: Findings, notes: Notes, choice: Choice) -> Explanation {
-  claim is_explained(found, choice, :explained(result)) and is_marked(notes, :explained(result))
+fn explain(record: Record, gap: Size, found: Findings, choice: Choice) -> Explanation {
+  claim is_explained(found, choice, :explained(result))
+  claim is_marked(record.snapshots[gap + 1].notes, :explained(result))
 
+  before = record.snapshots[gap]
+  after = record.snapshots[gap + 1]
   moves = found.routes.pick(choice.shown.start else panic("a link that's shown was found"))
   verdicts = if choice.contenders.any(link => link.start is none) {
-    List.filled(moves.size, Certainty.guess)
+    recall.judge(record.game, before, after, moves)
   } else {
     certainty.judge(found.routes, choice.contenders.filter_map(link => link.start), moves)
   }
@@ -114,7 +118,7 @@ fn explain(found: Findings, notes: Notes, choice: Choice) -> Explanation {
   counted = choice.shortest.filter_map(link => link.start)
   has_unseen_rivals =
     not choice.contenders.all(link => link.start is some(start) and counted.has(start))
-  remembered = notes.remembered(moves)
+  remembered = after.notes.remembered(moves)
   explanation = Explanation {
     first: choice.shown.first,
     turns: List.filled_by(moves.size, turn => Turn {
