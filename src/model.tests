@@ -104,6 +104,41 @@ pub fn note_of(move: Move) -> Played {
   Played { symbol: move.symbol, from: move.from, stops: move.hops.map(hop => hop.to) }
 }
 
+// Returns every move that a piece's rules might make along a path, wherever the other pieces stand,
+// if only the kinds in `lost` are ever captured.
+pub fn World.readings(self, line: Played, lost: [Piece]) -> List<Move> {
+  piece = @game.pieces.first_where(each => each.symbol == line.symbol) else return []
+  piece.rules.filter(rule => rule.chains or line.stops.size == 1).flat_map(rule => {
+    var ways: List<List<Hop>> = [[]]
+    for at, to in line.stops {
+      hops = @conceivable_hops(piece, rule, line.stops.get(at - 1) else line.from, lost)
+      ways = ways.flat_map(way => hops.filter(hop => hop.to == to).map(hop => way + [hop]))
+    }
+
+    ways.map(hops => Move { symbol: line.symbol, from: line.from, hops })
+  })
+}
+
+fn World.conceivable_hops(self, mover: Piece, rule: Rule, at: Size, lost: [Piece]) -> List<Hop> {
+  is_jump = rule.manner is :jump | :capture_by_jump
+  var hops = List<Hop>()
+  for (near, to) in @sketch.walks(at, if is_jump { 2 } else { 1 }) {
+    if not rule.directions.has(@sketch.heading(at, to)) { continue }
+    hop = Hop { to, over: if is_jump { near } else { none } }
+    if rule.manner is :step | :jump {
+      hops.push(hop)
+      continue
+    }
+
+    for other in lost {
+      if rule.whom == (if other.side == mover.side { :enemies } else { :friends }) { continue }
+      hops.push(Hop { ..hop, capture: Capture { space: near, symbol: other.symbol } })
+    }
+  }
+
+  hops
+}
+
 // Returns every way to give each line a turn of its own, in order.
 pub fn placings(lines: [Played], moves: [Move]) -> List<List<Int>> {
   last = lines.last() else return [[]]

@@ -14,6 +14,7 @@ fn check_picture(inferred: Replay) {
   turns = inferred.gaps.flat_map(gap => if gap is :explained(each) { each.turns } else { [] })
   expect frames[0].key_and_timeline_dashes
     == [false, true] + turns.map(turn => turn.certainty == :guess)
+  check_opening(frames[0].panel, wording.listing(inferred), turns)
   parts = frames.chunks_by(frame => frame.banner.is_empty()).list()
   expect parts.size == 2 * snapshots.size - 1
   for index, snapshot in snapshots {
@@ -39,6 +40,15 @@ fn check_picture(inferred: Replay) {
       :cut(cut) => check_cut(game, scene, heading, cut)
     }
   }
+}
+
+// The list calls the same moves guesses as the picture does, and the opening count goes by them.
+fn check_opening(panel: [Text], listing: [Text], turns: [Turn]) {
+  guesses = listing.filter(line => line.ends_with(")")).map(line => line.contains(" (guess"))
+  expect guesses == turns.map(turn => turn.certainty == :guess)
+  expect panel[1]
+    == guesses.count(is_guess => not is_guess).with_noun("certain move", "certain moves")
+  expect panel[2] == guesses.count(is_guess => is_guess).with_noun("guess", "guesses")
 }
 
 fn check_cut(game: Game, scene: [Frame], heading: Text, cut: Cut) {
@@ -248,4 +258,18 @@ test "so does a step or a jump, whether it goes with the certain move or against
   expect inferred.gaps is [:explained(gap)]
     and gap.turns.any(turn => turn.certainty == :guess and turn.move.to() == 4)
   check_picture(inferred)
+}
+
+test "a remembered move is solid among guesses, and is counted as certain" {
+  pieces = ["A", "B"].map(name => "side {name} red\npiece {name} ant of {name}\n step\n").join("")
+  shots = ["next A\n B...\n A...", "played B a2 b2\n .B..\n ..A.", ".B..\n ...A"]
+  playtest =
+    record.parse("board\n o-o-o-o\n o-o-o-o\n{pieces}snapshot\n {shots.join("\nsnapshot\n ")}")
+  inferred = replay.infer(playtest, Limits { turns: 3, effort: 1000 })
+  check_picture(inferred)
+  frames = viewer.watch(draw(inferred))
+  expect frames[0].panel[1..3] == ["2 certain moves", "4 guesses"]
+  ending = frames.first_where(frame => frame.trails.size == 3) else panic("there are three turns")
+  expect ending.trails.map(trail => trail.strokes[0].is_dashed) == [true, false, true]
+  expect ending.panel.has("certain, order guessed, remembered")
 }

@@ -200,3 +200,27 @@ test "each remembered move is marked at the earliest turn that it can be" (seed:
     expect model.placings(played, turns.map(turn => turn.move)).sorted()[0] == marked
   }
 }
+
+test "a remembered move is certain, unless its path or its copies leave it in doubt" (seed: u32) {
+  var rng = random.new(seed)
+  world = model.random_world(edit rng)
+  record = world.remembered_playtest(edit rng)
+  for index, gap in infer(record, Limits { ..roomy, turns: each(1..=4) }).gaps {
+    :explained(Explanation { turns, .. }) = gap else continue
+    lost = world.game.pieces.filter(piece => {
+      counts = record.snapshots[index..index + 2].map(
+        each => each.position.count(symbol => symbol == piece.symbol)
+      )
+      counts[1] < counts[0]
+    })
+
+    for turn in turns.filter(each => each.is_remembered and each.certainty == :guess) {
+      has_lookalike = world.readings(model.note_of(turn.move), lost).any(move => move != turn.move)
+      has_certain_copy = turns.any(each => {
+        each.move == turn.move and not each.is_remembered and each.certainty != :guess
+      })
+
+      expect has_lookalike or has_certain_copy
+    }
+  }
+}
