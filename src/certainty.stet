@@ -20,15 +20,15 @@ pub spec fn bears_out(rival: [Move], shown: [Move], verdicts: [Certainty]) -> Bo
 }
 
 // How many times the move is shown and isn't called a guess.
-spec fn times_marked(shown: [Move], verdicts: [Certainty], move: Move) -> Int {
+pub spec fn times_marked(shown: [Move], verdicts: [Certainty], move: Move) -> Int {
   range_list(0, shown.size).count(turn => is_marked(shown, verdicts, move, turn))
 }
 
-spec fn is_marked(shown: [Move], verdicts: [Certainty], move: Move, turn: Int) -> Bool {
+pub spec fn is_marked(shown: [Move], verdicts: [Certainty], move: Move, turn: Int) -> Bool {
   shown.get(turn) == move and verdicts.get(turn) != :guess
 }
 
-spec fn plays(moves: [Move], move: Move) -> Int { moves.count(each => each == move) }
+pub spec fn plays(moves: [Move], move: Move) -> Int { moves.count(each => each == move) }
 
 // Judges each move that's shown against all the explanations that begin at `starts`.
 pub fn judge(routes: Routes, starts: [Node], shown: [Move]) -> List<Certainty> {

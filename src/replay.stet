@@ -102,7 +102,8 @@ fn explain_gaps(record: Record, limits: Limits) -> List<Gap> {
 }
 
 fn explain(record: Record, gap: Size, found: Findings, choice: Choice) -> Explanation {
-  claim is_explained(found, choice, :explained(result))
+  proved require is_searched(record, gap, found) and found.links.has(choice.shown)
+  claim is_explained(record, gap, found, choice, :explained(result))
   claim is_marked(record.snapshots[gap + 1].notes, :explained(result))
 
   before = record.snapshots[gap]

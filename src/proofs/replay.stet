@@ -1,7 +1,7 @@
 // Joins what the search, the turn order and the verdicts each claim into the replay's promise.
 part of replay
 
-spec fn is_explained(found: Findings, choice: Choice, gap: Gap) -> Bool {
+spec fn is_explained(record: Record, at: Int, found: Findings, choice: Choice, gap: Gap) -> Bool {
   :explained(explanation) = gap else return false
   (moves, verdicts) = (stories.moves_of(gap), stories.verdicts_of(gap))
   is_judged = every link in choice.contenders {
@@ -10,10 +10,13 @@ spec fn is_explained(found: Findings, choice: Choice, gap: Gap) -> Bool {
     }
   }
 
+  is_recalled = every rival: Passage {
+    if stories.is_passage(record, at, rival) { certainty.bears_out(rival.moves, moves, verdicts) }
+  }
+
   explanation.first == choice.shown.first
     and (choice.shown.start is some(start) and found.routes.leads(start, moves))
-    and (is_judged
-      or (explanation.has_unseen_rivals and every verdict in verdicts { verdict == :guess }))
+    and (is_judged or (explanation.has_unseen_rivals and is_recalled))
 }
 
 spec fn is_marked(notes: Notes, gap: Gap) -> Bool {
@@ -69,7 +72,9 @@ spec fn is_worked_out(
     and stretch.size > 0
     and turn_order.is_settled(findings.map(found => found.links), choices)
     and (every at in 0..stretch.size { is_searched(record, from + at, findings[at]) })
-    and every at in 0..stretch.size { is_explained(findings[at], choices[at], stretch[at]) }
+    and every at in 0..stretch.size {
+      is_explained(record, from + at, findings[at], choices[at], stretch[at])
+    }
 }
 
 proof fn all_stretches_hold(record: Record, findings: [Findings], choices: [Choice?], gaps: [Gap]) {
@@ -80,7 +85,7 @@ proof fn all_stretches_hold(record: Record, findings: [Findings], choices: [Choi
   require turn_order.are_settled(findings.map(found => found.links), choices)
   require every at in 0..gaps.size {
     if choices[at] is some(choice) {
-      is_explained(findings[at], choice, gaps[at])
+      is_explained(record, at, findings[at], choice, gaps[at])
     } else {
       gaps[at] is :cut(_)
     }
@@ -114,7 +119,7 @@ proof fn all_notes_hold(record: Record, findings: [Findings], choices: [Choice?]
   require every at in 0..gaps.size {
     if choices[at] is some(choice) {
       findings[at].links.has(choice.shown)
-        and is_explained(findings[at], choice, gaps[at])
+        and is_explained(record, at, findings[at], choice, gaps[at])
         and is_marked(record.snapshots[at + 1].notes, gaps[at])
     } else {
       gaps[at] is :cut(_)
@@ -200,7 +205,7 @@ proof fn rival_contends(
   no_longer(chain, rival)
   prove turn_order.contends(chain, choices)
   if chain.find_where(link => link.start is none) is some(at) {
-    prove is_explained(findings[at], choices[at], stretch[at])
+    prove is_explained(record, from + at, findings[at], choices[at], stretch[at])
       and choices[at].contenders.has(chain[at])
   }
 }
@@ -217,7 +222,7 @@ proof fn rival_agrees(
   at: Int,
 ) {
   require stories.is_shortest(record, from, rival), 0 <= at < rival.size
-  require is_searched(record, from + at, found), is_explained(found, choice, gap)
+  require is_searched(record, from + at, found), is_explained(record, from + at, found, choice, gap)
   require choice.contenders.has(link_for(found, rival[at]))
   claim certainty.bears_out(rival[at].moves, stories.moves_of(gap), stories.verdicts_of(gap))
 
