@@ -123,6 +123,8 @@ proof fn can_finish(mover: Mover, move: Move) {
       }
     } by {
       longer = Move { ..move, hops: move.hops + [hop] }
+
+      // Only jumps chain, so each hop takes a piece that the mover passes over.
       prove mover.rule.manner == :capture_by_jump
       one_piece_fewer(mover, move, hop, longer, mover.position.size)
       can_finish(mover, longer)

@@ -78,48 +78,6 @@ proof fn legal_move_fits(
   require rules.is_legal(game, position, side, move)
   claim fits_position(position, move)
   claim if takes_only(move, lost) { might_be_played(game, lost, move) }
-
-  prove every piece in game.pieces {
-    every rule in piece.rules {
-      if rules.follows(game, position, piece, rule, move) {
-        piece.symbol == move.symbol
-          and fits_position(position, move)
-          and (not takes_only(move, lost)
-            or might_follow(game, rule, prey_of(game, piece, rule, lost), move))
-      }
-    }
-  } by {
-    followed_move_fits(game, position, piece, rule, move, lost)
-  }
-}
-
-proof fn followed_move_fits(
-  game: Game,
-  position: [Symbol],
-  piece: Piece,
-  rule: Rule,
-  move: Move,
-  lost: [Symbol],
-) {
-  require rules.follows(game, position, piece, rule, move)
-  claim fits_position(position, move)
-  claim if takes_only(move, lost) {
-    might_follow(game, rule, prey_of(game, piece, rule, lost), move)
-  }
-
-  unfold rules.follows(game, position, piece, rule, move)
-  prey = prey_of(game, piece, rule, lost)
-  prove every at, hop in move.hops {
-    (not takes_only(move, lost)
-        or is_conceivable(game, rule, prey, rules.end_of(move.from, move.hops[..at]), hop))
-      and if hop.capture is some(capture) {
-        capture.space != move.from
-          and capture.symbol != '.'
-          and position.get(capture.space) == capture.symbol
-      }
-  } by {
-    unfold rules.may_hop(game, position, piece, rule, move.from, move.hops[..at], hop)
-  }
 }
 
 // Among the first `size` spaces, a kind gains a piece only where the move ends.
@@ -155,7 +113,6 @@ proof fn captures_are_lost(
     <= position.count_of(kind)
 
   if moves.size == 0 { return }
-  legal_move_fits(game, position, side, moves[0], [])
   count_after(position, moves[0], kind, position.size)
   captures_are_lost(
     game,
@@ -271,13 +228,6 @@ proof fn rival_bears_out(
     if has_no_lookalike(game, lost, move) {
       marks_have_lines(after.notes, shown, marks, verdicts, move, shown.size)
       lines_are_played(after.notes.played, rival, move)
-    }
-  }
-
-  prove every turn, move in shown { verdicts[turn] == :guess or rival.has(move) } by {
-    if verdicts[turn] != :guess {
-      prove certainty.is_marked(shown, verdicts, move, turn)
-      prove certainty.times_marked(shown, verdicts, move) > 0
     }
   }
 }
