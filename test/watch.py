@@ -146,6 +146,17 @@ def test_every_move_remembered_among_required_captures():
     assert "No explanation fits the notes." in check(record + remember(["A a1 c1"]), snapshots)
 
 
+def test_the_most_remembered_turns_with_other_ways_open():
+    spaces = "".join(f"space s{x} {x} 0\n" for x in range(1004))
+    board = spaces + "line " + " ".join(f"s{x}" for x in range(1004)) + "\n"
+    snapshots = [{"A": "s0", "B": "s1003"}, {"A": "s500", "B": "s503"}, {"A": "s500", "B": "s504"}]
+    played = "".join(f"  played A s{x} s{x + 1}\n  played B s{1003 - x} s{1002 - x}\n" for x in range(500))
+    record = duel(board, "step", snapshots[:2]) + played + "snapshot\n  A at s500\n  B at s504\n"
+    listing = check(record, snapshots, "--turns", "1000")
+    assert "1,000 turns. The search's limits leave other ways open." in listing, listing[:200]
+    assert listing.count("(certain, order guessed, remembered)") == 1000, listing[:200]
+
+
 test_examples()
 test_the_notes_in_the_readme()
 test_the_most_turns()
@@ -153,3 +164,4 @@ test_a_long_playtest()
 test_endless_chains_of_jumps_are_a_cut()
 test_every_move_remembered_among_endless_chains()
 test_every_move_remembered_among_required_captures()
+test_the_most_remembered_turns_with_other_ways_open()
