@@ -164,10 +164,25 @@ lengthen its gap, make guesses certain, or settle the turn order in other gaps. 
 marks the earliest turn that it can as `remembered`. Notes that no legal play fits make a cut, such as
 "No explanation fits the notes."
 
+**How remembered moves are judged.** Every explanation has to follow each path that you remember. So
+a remembered move is certain, with a solid trail, even where the search's limits leave other ways open
+and the moves around it are guesses. Unless the search shows that it came at just that turn, it's
+`(certain, order guessed, remembered)`. It's `(guess, remembered)`, and dashed, only where "certain"
+could say more than your note does:
+- A `played` line doesn't say what was jumped or captured, and another explanation might follow the
+  same path round the other side of a ring, or take another kind of piece, or none. If the limits hide
+  some of the gap's explanations, this goes by the piece's rules and the kinds that the gap loses. So a
+  capture is a guess if the gap loses two kinds that it could take, such as a man and a king. So is a
+  step that could have been a capture, if the gap loses a piece that it could take. Higher limits or a
+  `turns` note may settle those.
+- The same move is also shown at a turn that you didn't remember, and is certain there, but not every
+  explanation plays it once more. If you remember that turn too, give it a `played` line.
+
 **A count far above the shortest can use up the effort,** since spare turns can be spent in so many
-ways. The gap is then cut, or its moves may all be guesses. Add more `played` lines, or raise
-`--effort`. If you give `turns N` and all N moves, the search tries no others, so the default is enough,
-unless many of their jumps could each have passed either of two pieces, as round a ring of four.
+ways. The gap is then cut, or the moves that you didn't remember may all be guesses. Add more `played`
+lines, or raise `--effort`. If you give `turns N` and all N moves, the search tries no others, so the
+default is enough, unless many of their jumps could each have passed either of two pieces, as round a
+ring of four.
 
 ## How sure is it?
 
@@ -179,7 +194,7 @@ beside it may change.
   move in order. Each is marked as remembered at the earliest turn that it can be, and no other is.
 - No move is marked certain unless every shortest explanation plays it in that gap, even one beyond
   the search's limits. If its order isn't guessed, they all play it at that turn. If it's marked
-  certain twice in a gap, they all play it at least twice.
+  certain twice in a gap, they all play it at least twice. That goes for remembered moves too.
 - What's shown is a shortest explanation, unless one of its gaps is marked to say that the search's
   limits leave other ways open.
 - Playing a move puts the piece on its last space, empties the spaces that it left or captured on,
@@ -203,12 +218,14 @@ stop with no replay.
   neighbors and jumps, the legal moves, the referee, the count of explanations, that moves aren't
   called guesses needlessly, and that a gap is cut only when it has to be, with the true reason.
   The games are tried without notes, and with notes of which some are wrong.
+- That a remembered move is a guess only in the two cases above, on those random games.
 - That the default effort is enough for 1,000 remembered turns among 62 pieces, with long chains.
 - The captions, on every record of three snapshots of a tiny game. If it has no cut, higher limits
   change no gap's number of turns or explanations, unless its caption says that other ways are open.
 - The SVG, read back at each moment that an animation begins or ends: where pieces rest, travel and
   are lifted, where each trail runs and whether it's dashed, and when each trail, cut, snapshot and
   move's caption is on screen. Each jump passes its piece, and no dashed trail lies on a solid one.
+  The list, the captions, the trails and the opening count agree on which moves are guesses.
   The tests read it themselves, and don't run a browser.
 - Reading records, against a second reader, with slips of one character, word or line. Each such text
   is refused at a line that's wrong, or read as just what it says.
