@@ -186,27 +186,31 @@ ring of four.
 
 ## How sure is it?
 
-**Proved,** for any board, rules, snapshots and limits. Here an explanation covers a whole stretch of
-snapshots between cuts, and fits its notes. So if higher limits explain a cut, even certain moves
-beside it may change.
-- Every move is legal, the sides take turns, and the moves pass exactly through each snapshot.
+**Proved,** for any board, rules, snapshots and limits. Each stretch of snapshots between cuts is
+explained as a whole, and its shortest explanations are those that fit your notes in the fewest turns
+overall. The turn order isn't carried across a cut, so if higher limits explain the cut, even certain
+moves beside it may change.
+- In each stretch, every move is legal, the sides take turns, and the moves pass exactly through each
+  snapshot.
 - A gap that isn't cut takes a number of turns that its `turns` note allows, and has each `played`
-  move in order. Each is marked as remembered at the earliest turn that it can be, and no other is.
+  move in order. Just those moves are marked as remembered, each at the earliest turn that fits it.
 - No move is marked certain unless every shortest explanation plays it in that gap, even one beyond
   the search's limits. If its order isn't guessed, they all play it at that turn. If it's marked
   certain twice in a gap, they all play it at least twice. That goes for remembered moves too.
-- What's shown is a shortest explanation, unless one of its gaps is marked to say that the search's
-  limits leave other ways open.
+- If no gap of a stretch says that the search's limits leave other ways open, you're shown a shortest
+  explanation. If one gap says so, any gap of that stretch may have gone another way.
 - Playing a move puts the piece on its last space, empties the spaces that it left or captured on,
   and changes nothing else.
 
 src/stories.stet states the first four. src/rules.stet says what a legal move is, and src/notes.stet
 what it is to fit the notes.
 
-**Where the proofs stop.** They begin with the record as it was read, with each space's neighbors and
-jumps, and end with the moves and their verdicts. Reading the text, and drawing or listing the result,
-are only tested. They'd also hold for a program that cut every gap or called every move a guess, and
-they say nothing of a run that crashes.
+**Where the proofs stop.** They say nothing of a run that crashes, and these are only tested:
+- Reading your record, which includes finding each space's neighbors and jumps, and drawing or listing
+  the result.
+- That a gap is cut, a move is called a guess, or other ways are left open only when need be.
+- A gap's count, as in "one of 3 shortest explanations", and which gaps of a stretch say that other ways
+  are open. A count can be wrong when another gap says that, as REVIEWS.md shows.
 
 **Checked on every run** as well, by a referee that's apart from the search: every move is legal, the
 sides take turns, and each explanation ends exactly on its snapshot. If that failed, the program would
@@ -222,6 +226,7 @@ stop with no replay.
 - That the default effort is enough for 1,000 remembered turns among 62 pieces, with long chains.
 - The captions, on every record of three snapshots of a tiny game. If it has no cut, higher limits
   change no gap's number of turns or explanations, unless its caption says that other ways are open.
+  That doesn't hold for every longer record.
 - The SVG, read back at each moment that an animation begins or ends: where pieces rest, travel and
   are lifted, where each trail runs and whether it's dashed, and when each trail, cut, snapshot and
   move's caption is on screen. Each jump passes its piece, and no dashed trail lies on a solid one.
