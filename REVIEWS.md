@@ -130,3 +130,95 @@ the game". If the owner means that it ends only when that side's turn comes, NOT
   a record that passed through a filter?
 - **Memory adds up over gaps,** as the owner has accepted, and it doesn't take a large game. Two pieces
   on an 8 by 8 board, with 20 gaps of `turns 300`, took 4.5 GB and 24 s.
+
+## 2027-01-08, second review, at ea9ba94
+
+Three more bugs, two of them minor. The code hasn't changed since the review above, so its two are
+still open. I saw no panic, no lost record and no missed snapshot.
+
+### What I tried
+- Whole games of 60 to 240 turns, with up to 81 snapshots, and `next` on the first or on all of them.
+- The last ticket's "same moves as before": 5,000 random records of 5 to 12 snapshots and one to five
+  sides, against a build of 67d6df0. Only the verdicts that the ticket names changed, and the list and
+  the trails always agreed on the guesses.
+- 4,347 records with a no-break, zero-width or other odd character in each line in turn. Each was refused
+  at a line, or gave the same moves and a well-formed SVG.
+- Options in other orders, a record in UTF-16, a full disk, and `-o` to a FIFO, a folder, a dangling link
+  and odd spellings of the record's path.
+- In Chromium: right-to-left names, capitals, a board that wraps round, halma at 16 by 16, and where each
+  piece stands at all 76 snapshots of a long replay, in its first, second and tenth loops.
+
+### Bug 3: a long game with easy gaps takes minutes
+This Python prints a game of 150 turns, written down after every round. Each side has 16 pieces, which
+step along the rows and columns of an 8 by 8 board.
+
+    import random
+    random.seed(1)
+    print("board\n" + "\n  | | | | | | | |\n".join(["  o-o-o-o-o-o-o-o"] * 8))
+    print("side Red red\nside Blue blue\npiece A ant of Red\n  step\npiece B bee of Blue\n  step")
+    at = {(x, y): "AB"[y > 1] for x in range(8) for y in (0, 1, 6, 7)}
+    for turn in range(151):
+        if turn % 2 == 0:
+            print(f"snapshot T{turn}" + "\n  next Red" * (turn == 0))
+            for y in range(7, -1, -1): print(" ", *(at.get((x, y), ".") for x in range(8)))
+        a, b = random.choice([((x, y), b) for x, y in at if at[x, y] == "AB"[turn % 2]
+            for b in [(x + 1, y), (x - 1, y), (x, y + 1), (x, y - 1)]
+            if b not in at and 0 <= min(b) and max(b) < 8])
+        at[b] = at.pop(a)
+
+All four of these runs print the same list, byte for byte. Every gap is "2 turns, the only shortest
+explanation", and every move is certain.
+
+| With `--list` | Time |
+|-|-|
+| At the default limits | **141 s** |
+| `--effort 50000` | 1.5 s |
+| `--turns 4` | 0.02 s |
+| At the default limits, with `next Red` under every snapshot | 0.01 s |
+
+**The right answer** is that list within seconds. README.md allows a few seconds for "a hard gap", and
+says that `next` can speed up the search. But each gap here is one step by each side, and the record
+says who began. Another such game, written down every three turns, took 115 s, against 0.1 s with
+`--turns 5`.
+
+### Bug 4 (minor): right-to-left names make a caption's arrow point backward
+
+    space 1 0 0
+    space 2 1 0
+    line 1 2
+    side אדום red
+    piece A שועל of אדום
+      step
+    snapshot בוקר
+      A at 1
+    snapshot ערב
+      A at 2
+
+The names are Hebrew: a red fox steps from 1 to 2, between "morning" and "evening". Four seconds into
+the SVG, Chromium shows the move's caption with **`2 → 1`** in it. In the gap's heading, the arrow points
+from "evening" to "morning". The trail on the board is right.
+
+**The right answer** is for the arrows to point from 1 to 2, and from the earlier snapshot to the later.
+
+### Bug 5 (minor): a long title in capitals runs off the picture
+Give any record this title:
+
+    title WEDNESDAY GAME GROUP: HOMEMADE WOLVES AND HOUNDS, SECOND ROUND
+
+In Chromium, it's cut off at the picture's right edge, in the N of "ROUND". **The right answer** is the
+whole title, shrunk to fit.
+
+### For the owner to decide
+- **A gap can be cut for want of a `next` that the notes already imply.** In bug 3's script, use seed 22
+  and `range(27)`, take a snapshot every 13 turns, and put `turns 13` under the last two. The second gap
+  is cut: "The search gave up while trying 13 turns." With `next Blue` under T13 it's explained, though
+  nobody else could be next. Does rule 4 count that as "within the search's limits"?
+- **`step diagonal up` lets a piece step backward.** Directions add up, so it means all four diagonals and
+  straight up, and `b2 → a1` is shown as certain. It's a natural way to write a checkers man, and
+  README.md says only that directions "limit" a rule. Should README.md say that they add up?
+- **Eleven or more `played` lines are a cut at the default `--turns`,** unless there's a `turns` note too.
+  I gave all 12 moves of a gap, and got "No explanation within 10 turns fits the notes." Should the lines
+  raise the limit?
+- **A line is drawn straight through spaces that it skips.** With `line a1 c1 e1` on a row that has no
+  other links along it, b1 and d1 look joined to their neighbors, and the step from a1 to c1 looks like
+  two. The link that closes a straight row into a ring can't be seen at all. Should such lines bend?
