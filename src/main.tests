@@ -1,6 +1,6 @@
 // These tests run the real main on a simulated machine.
 import random
-import server/scenarios { CommandResult, read_file, run_command }
+import server/scenarios { CommandResult, read_file, run_command, write_file }
 import ./sketch { random_sketch }
 
 const chase = """
@@ -124,6 +124,29 @@ test "a record from standard input isn't overwritten" with scenarios {
     expect run_command("- -o chase", input: chase)
       == failed(2, "the output would overwrite the record")
     expect read_file("chase") == chase
+  })
+}
+
+const one_step = "board\n  o-o-o\n{lone_ant}\nsnapshot S0\n  A at a1\nsnapshot S1\n  A at b1\n"
+
+test "nor is one that was changed on its way in" with scenarios {
+  with_tool(() => {
+    write_file("r.txt", one_step)
+    expect run_command("- -o r.txt", input: one_step.replace("S0", "Start"))
+      == failed(2, "the output would overwrite the record")
+    expect run_command("r.txt --list").stdout
+      == "Playtest replay\n\nS0 → S1\n  1 turn, the only shortest explanation.\n  1. Red: ant a1 → b1 (certain)\n"
+  })
+}
+
+test "nor is another record, even if it has a mistake" with scenarios {
+  with_tool(() => {
+    slip = one_step.replace("b1", "z9")
+    write_file("mended.txt", one_step)
+    write_file("slip.txt", slip)
+    expect run_command("mended.txt --list -o slip.txt")
+      == failed(2, "the output would overwrite the record")
+    expect read_file("slip.txt") == slip
   })
 }
 
