@@ -13,6 +13,7 @@ READINGS = [
     '"$PROGRAM" - < record',
     '"$PROGRAM" - <> record',
     'cat record | "$PROGRAM" -',
+    'sed s/^title/#/ record | "$PROGRAM" -',
     '"$PROGRAM" <(cat record)',
 ]
 
@@ -37,5 +38,14 @@ for reading in READINGS:
             wrong.append(f"{command:.60} lost the record")
         elif code != expected:
             wrong.append(f"{command:.60} exited with {code}, and not {expected}")
+
+# A long file is read in pieces, and a heading may lie across two of them.
+for size in [2**power + offset for power in (12, 16, 17, 20) for offset in range(-10, 2)]:
+    for word, expected in [("snapshot", 2), ("snapshots", 0)]:
+        Path("long").write_text(f"{'#' * size}\n{word}")
+        command = [os.environ["PROGRAM"], "record", "--list", "-o", "long"]
+        code = subprocess.run(command, capture_output=True, timeout=60).returncode
+        if code != expected:
+            wrong.append(f"{word} after {size} bytes exited with {code}, and not {expected}")
 
 assert not wrong, "\n".join(wrong)
