@@ -19,7 +19,8 @@
    shown a shortest explanation, or told that the limits leave other ways open.
 5. A gap with no explanation is a cut whose label says why. No moves are made up to cross it.
 6. A mistake in my file is reported with its line, and never read as some other game.
-7. Saving a replay never overwrites my record, however I passed it in.
+7. Saving a replay never overwrites my record, however I passed it in, or any other file that has a
+   `snapshot` heading.
 8. However many blanks I indent my whole drawing by, I get the same list and the same SVG.
 9. Every gap that isn't cut takes a number of turns that I allowed, and shows every move that I
    remembered, in my order.
@@ -65,4 +66,5 @@
   same. It may end like a note that isn't well formed, such as `turns 2000`.
 - A line ends with LF or CR LF. Any other line break inside one is a mistake, even in a comment.
 - The replay loops. A viewer that can't animate shows the first snapshot.
-- `-o` refuses a file that holds just the same text as the record, even if it's a copy.
+- To `-o`, the word `snapshot` ends at anything but an ASCII letter or digit, so `snapshot:` counts. It
+  counts after an unusual line break or a byte-order mark too, and in UTF-16.

@@ -24,7 +24,14 @@ between, and draws them as an animated SVG that plays in a browser.
 
 Name the record `-` to read standard input. The exit code is 0 for a replay, even one with cuts, 1
 for a mistake in the record, 2 for a wrong option, a file that can't be read or an output that would
-overwrite the record, and 3 if the output can't be written.
+overwrite a record, and 3 if the output can't be written.
+
+**`-o` never replaces a record.** It refuses any ordinary file that has a line beginning, at the
+margin, with the word `snapshot`, even if that record has mistakes or isn't the one that was read. It
+also refuses, with 3, a file that it isn't allowed to read. That word is all that it goes by. So it
+replaces any other file, such as an earlier SVG, or a draft whose snapshots are missing, misspelled or
+indented, and it refuses a saved list whose title or label begins with `snapshot`. It can't stop the
+shell's `>` from emptying a file.
 
 ## Writing a record
 
@@ -236,5 +243,6 @@ stop with no replay.
   is refused at a line that's wrong, or read as just what it says.
 - Indenting, on random boards with spaces added in and around a drawing. Each space is where it
   should be, and indenting the drawing further changes neither the list nor the SVG.
-- Saving, with the record given by name, by a link, by redirection or through a pipe. `-o` never
-  replaces it.
+- Saving, with the record given by name, by a link, by redirection or through a pipe or a filter.
+  `-o` never replaces it. Of random files, with several line ends and encodings, it replaces just those
+  that have no `snapshot` heading.

@@ -29,10 +29,13 @@ table Trouble | exit_code: u8 {
 
 data Failure { trouble: Trouble, message: Text }
 
-// A record that came through a pipe has no path to compare, so it's known by its text.
-fn protect_record(out: Path, bytes: [u8]) {
-  could_be_record = io.stat(out) is some(stat) and stat.kind == :file and stat.size == bytes.size
-  if could_be_record and io.read(out) == bytes {
+// A record that came through a pipe has no path to compare, and may have been changed on the way.
+// So any file with a snapshot's heading is taken for one.
+fn protect_record(out: Path) {
+  if io.stat(out)?.kind != :file { return }
+  var finder = outline.HeadingFinder("snapshot")
+  io.open(out).read_with(piece => finder.add(piece))
+  if finder.finish() {
     fail Failure { trouble: :unreadable, message: "the output would overwrite the record" }
   }
 }
@@ -51,7 +54,7 @@ fn run(options: Options) {
   }
 
   if options.out is some(out) {
-    protect_record(out.path(), bytes) catch io.Error(e) {
+    protect_record(out.path()) catch io.Error(e) {
       fail Failure { trouble: :unwritable, message: "{e}" }
     }
   }
