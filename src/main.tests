@@ -1085,3 +1085,59 @@ test "a remembered move is still a guess if it would be certain more often than 
     ])
   })
 }
+
+test "no gap gives a count that a way beyond another gap's limit would change" with scenarios {
+  record = """
+    board
+      o-o-o-o-o-o-o-o
+      o-o-o-o-o-o
+      |/
+      o
+    {ant_and_bee}
+    snapshot S0
+      A at a2
+      B at a3
+    snapshot S1
+      A at a2
+      B at b3
+    snapshot S2
+      A at f2
+      B at g3
+    snapshot S3
+      A at f2
+      B at h3
+    """
+
+  first_gaps = """
+    Playtest replay
+
+    S0 → S1
+      3 turns. The search's limits leave other ways open.
+      1. Red: ant a2 → b2 (guess)
+      2. White: bee a3 → b3 (certain, order guessed)
+      3. Red: ant b2 → a2 (guess)
+
+    S1 → S2
+      10 turns. The search's limits leave other ways open.
+      1. White: bee b3 → c3 (guess)
+      2. Red: ant a2 → b2 (guess)
+      3. White: bee c3 → d3 (guess)
+      4. Red: ant b2 → c2 (guess)
+      5. White: bee d3 → e3 (guess)
+      6. Red: ant c2 → d2 (guess)
+      7. White: bee e3 → f3 (guess)
+      8. Red: ant d2 → e2 (guess)
+      9. White: bee f3 → g3 (guess)
+      10. Red: ant e2 → f2 (guess)
+
+    S2 → S3
+    """
+
+  (note, summary, verdict) = each(
+    ("", "1 turn. The search's limits leave other ways open.", "certain, order guessed"),
+    ("next Red", "1 turn, the only shortest explanation.", "certain"),
+  )
+
+  last_gap = "  {summary}\n  1. White: bee g3 → h3 ({verdict})"
+  check_list("{record}\n  {note}", "{first_gaps}\n{last_gap}")
+}
