@@ -24,6 +24,8 @@
 8. However many blanks I indent my whole drawing by, I get the same list and the same SVG.
 9. Every gap that isn't cut takes a number of turns that I allowed, and shows every move that I
    remembered, in my order.
+10. If a gap gives no warning that other ways are open, higher limits never change its length or
+    count, unless they explain a cut.
 
 ## Other rules
 - A move that every shortest explanation plays in a gap, though at different turns, is "certain,
@@ -38,8 +40,9 @@
 - If a gap's explanations can't follow on from the turn order of the gaps before it, that later gap
   is the one that's cut. After a cut any side may move, unless the snapshot says who's next.
 - If an explanation beyond `--turns` or `--effort` could be as short overall as the one shown, the
-  moves that it might replace are all guesses. The caption of each gap that it might change says
-  that the limits leave other ways open, and gives no count.
+  moves that it might replace are all guesses. The caption of each gap whose length or count it might
+  change says that the limits leave other ways open, and gives no count. It might add a way, take one
+  away, or by a tie have a way of another length shown. In a close case a gap may warn needlessly.
 - Two moves are the same only if the same kind of piece takes the same path and captures the same
   kinds. Pieces of one kind aren't told apart.
 - A move that's shown twice in a gap is certain only as many times as every explanation has it.

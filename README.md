@@ -205,7 +205,7 @@ moves beside it may change.
   the search's limits. If its order isn't guessed, they all play it at that turn. If it's marked
   certain twice in a gap, they all play it at least twice. That goes for remembered moves too.
 - If no gap of a stretch says that the search's limits leave other ways open, you're shown a shortest
-  explanation. If one gap says so, any gap of that stretch may have gone another way.
+  explanation.
 - Playing a move puts the piece on its last space, empties the spaces that it left or captured on,
   and changes nothing else.
 
@@ -217,7 +217,7 @@ what it is to fit the notes.
   the result.
 - That a gap is cut, a move is called a guess, or other ways are left open only when need be.
 - A gap's count, as in "one of 3 shortest explanations", and which gaps of a stretch say that other ways
-  are open. A count can be wrong when another gap says that, as REVIEWS.md shows.
+  are open.
 
 **Checked on every run** as well, by a referee that's apart from the search: every move is legal, the
 sides take turns, and each explanation ends exactly on its snapshot. If that failed, the program would
@@ -231,9 +231,9 @@ stop with no replay.
   The games are tried without notes, and with notes of which some are wrong.
 - That a remembered move is a guess only in the two cases above, on those random games.
 - That the default effort is enough for 1,000 remembered turns among 62 pieces, with long chains.
-- The captions, on every record of three snapshots of a tiny game. If it has no cut, higher limits
-  change no gap's number of turns or explanations, unless its caption says that other ways are open.
-  That doesn't hold for every longer record.
+- The captions, on every record of three snapshots of a tiny game, and on random ones of up to eight.
+  Unless they explain a cut, higher limits change no gap's number of turns or explanations, if its
+  caption doesn't say that other ways are open.
 - The SVG, read back at each moment that an animation begins or ends: where pieces rest, travel and
   are lifted, where each trail runs and whether it's dashed, and when each trail, cut, snapshot and
   move's caption is on screen. Each jump passes its piece, and no dashed trail lies on a solid one.

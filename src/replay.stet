@@ -2,6 +2,7 @@
 part proofs/replay
 
 import ./certainty { Certainty }
+import ./doubt
 import ./game { Game, Move, SideIndex, Symbol, play }
 import ./notes { Notes }
 import ./recall
@@ -17,7 +18,8 @@ pub data Explanation {
   first: SideIndex,
   turns: List<Turn>,
   count: Int?,  // how many shortest explanations were found, or none if they're beyond counting
-  has_unseen_rivals: Bool,  // whether one as short overall might lie beyond the search's limits
+  // whether one beyond the search's limits might change the length or count
+  has_unseen_rivals: Bool,
 }
 
 // Why a gap has no explanation.
@@ -81,9 +83,10 @@ fn explain_gaps(record: Record, limits: Limits) -> List<Gap> {
   })
 
   choices = turn_order.settle(findings.map(found => found.links), record.game.sides.size)
+  are_open = doubt.open_gaps(choices, record.game.sides.size)
   gaps = List.filled_by(choices.size, gap => {
     if choices[gap] is some(choice) {
-      return Gap.explained(explain(record, gap, findings[gap], choice))
+      return Gap.explained(explain(record, gap, findings[gap], choice, are_open[gap]))
     }
 
     appeared = appearing_piece(record.game, snapshots[gap], snapshots[gap + 1])
@@ -101,8 +104,15 @@ fn explain_gaps(record: Record, limits: Limits) -> List<Gap> {
   gaps
 }
 
-fn explain(record: Record, gap: Size, found: Findings, choice: Choice) -> Explanation {
+fn explain(
+  record: Record,
+  gap: Size,
+  found: Findings,
+  choice: Choice,
+  is_open: Bool,
+) -> Explanation {
   proved require is_searched(record, gap, found) and found.links.has(choice.shown)
+  proved require is_open or every link in choice.contenders { link.start is not none }
   claim is_explained(record, gap, found, choice, :explained(result))
   claim is_marked(record.snapshots[gap + 1].notes, :explained(result))
 
@@ -115,10 +125,6 @@ fn explain(record: Record, gap: Size, found: Findings, choice: Choice) -> Explan
     certainty.judge(found.routes, choice.contenders.filter_map(link => link.start), moves)
   }
 
-  // A rival that's beyond the limits in another gap may cross this one by a way that was found.
-  counted = choice.shortest.filter_map(link => link.start)
-  has_unseen_rivals =
-    not choice.contenders.all(link => link.start is some(start) and counted.has(start))
   remembered = after.notes.remembered(moves)
   explanation = Explanation {
     first: choice.shown.first,
@@ -127,8 +133,8 @@ fn explain(record: Record, gap: Size, found: Findings, choice: Choice) -> Explan
       certainty: verdicts[turn],
       is_remembered: remembered[turn],
     }),
-    count: found.routes.count(counted),
-    has_unseen_rivals,
+    count: found.routes.count(choice.shortest.filter_map(link => link.start)),
+    has_unseen_rivals: is_open,
   }
 
   prove stories.moves_of(:explained(explanation)) == moves

@@ -186,10 +186,10 @@ fn Tally.total_with(self, gap: Size, link: Link) -> Int? {
   (try @before[gap][link.first]) + link.turns + (try @after[gap + 1][link.next])
 }
 
-type Way = forward | backward
+pub type Way = forward | backward
 
 // Returns the side at a link's near end, and then at its far one.
-fn Way.ends(self, link: Link) -> (SideIndex, SideIndex) {
+pub fn Way.ends(self, link: Link) -> (SideIndex, SideIndex) {
   match self {
     :forward => (link.first, link.next)
     :backward => (link.next, link.first)

@@ -1,0 +1,91 @@
+import random
+
+// As in a search, links that take no turns share their start, and any other has its own.
+fn found(first: SideIndex, turns: Size, sides: Size) -> Link {
+  start = if turns == 0 { 0 } else { 1 + first + sides * turns }
+  Link { first, next: (first + turns) % sides, turns, start }
+}
+
+fn random_gaps(edit rng: random.Rng, sides: Size) -> List<List<Link>> {
+  var gaps = List.filled_by(rng.between(2, 6), _ => {
+    links = List.filled_by(sides * sides, pair => {
+      found(pair / sides, pair % sides + sides * rng.below(2), sides)
+    })
+
+    links.filter(_ => rng.chance(0.85))
+  })
+
+  for _ in 0..3 {
+    edit links = gaps[rng.below(gaps.size)]
+    if not links.is_empty() { links[rng.below(links.size)].start = none }
+  }
+
+  gaps
+}
+
+// Returns each way that the links might turn out, if the search went further.
+fn outcomes(gaps: [List<Link>], sides: Size) -> List<List<List<Link>>> {
+  var all: List<List<List<Link>>> = [gaps]
+  for gap, links in gaps {
+    for at, link in links {
+      if link.start is not none { continue }
+      for earlier in copy all {
+        for rounds in 0..4 {
+          var later = copy earlier
+          later[gap][at] = found(link.first, link.turns + sides * rounds, sides)
+          all.push(later)
+        }
+      }
+    }
+  }
+
+  all
+}
+
+// The length that's shown, and the ways that are counted.
+fn summary(choice: Choice) -> (Size, Set<Size>) {
+  (choice.shown.turns, Set.of(choice.shortest.filter_map(link => link.start)))
+}
+
+test "a gap is open if its summary could change, and isn't if that plainly can't" (seed: u32) {
+  var rng = random.new(seed)
+  sides = each(2, 3)
+  gaps = random_gaps(edit rng, sides)
+  choices = turn_order.settle(gaps, sides)
+  are_open = open_gaps(choices, sides)
+  var from = 0
+  for stretch in choices.split_where(choice => choice is none) {
+    others = outcomes(gaps[from..from + stretch.size], sides)
+      .map(outcome => turn_order.settle(outcome, sides))
+    is_all_seen = stretch.all(choice => choice?.contenders == choice?.shortest)
+    for gap, choice in stretch.filter_map(choice => choice) {
+      could_change = others.any(other => other[gap].map(summary) != summary(choice))
+      if could_change { expect are_open[from + gap] }
+      if is_all_seen { expect not are_open[from + gap] }
+
+      // Otherwise the lags are only bounds, which no one outcome need reach together.
+      is_exact = choice.contenders == choice.shortest
+        and (sides == 2 or choice.shortest.size == 1)
+        and choice.shortest.all(link => link.turns == choice.shown.turns)
+      if is_exact { expect are_open[from + gap] == could_change }
+    }
+
+    from += stretch.size + 1
+  }
+}
+
+test "a count stands if a hidden way would shorten all the ways that it counts alike" {
+  hidden = Link { ..found(0, 1, 2), start: none }
+  (either, back) = ([found(0, 2, 2), found(1, 2, 2)], [found(0, 2, 2), found(1, 1, 2)])
+  gaps: List<List<Link>> = [
+    [found(0, 2, 2), hidden],
+    [found(0, 4, 2), found(1, 1, 2)],
+    [found(0, 2, 2), found(0, 3, 2)],
+    either,
+    back,
+  ]
+
+  choices = turn_order.settle(gaps, 2)
+  expect choices.map(choice => choice?.shortest.size) == [1, 1, 2, 2, 2]
+  expect open_gaps(choices, 2) == [true, true, false, false, false]
+}
