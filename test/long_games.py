@@ -1,6 +1,7 @@
 #!/usr/bin/env python3
 """Times the built program on long games whose gaps are all easy."""
 import os
+import random
 import re
 import subprocess
 
@@ -70,5 +71,42 @@ def test_written_down_every_three_turns():
     assert counts == [8, 2, 2, 1, 2, 2, 4, 2, 2, 2, 2, 19, 2, 2, 2, 2, 2, 2, 2, 2], counts
 
 
+def random_moves(seed, turns):
+    rng, at, moves = random.Random(seed), opening(), []
+    for turn in range(turns):
+        start, end = rng.choice([
+            (start, end)
+            for start in sorted(at) if at[start] == "AB"[turn % 2]
+            for x, y in [(1, 0), (-1, 0), (0, 1), (0, -1)]
+            for end in [chr(ord(start[0]) + x) + chr(ord(start[1]) + y)]
+            if end[0] in COLUMNS and end[1] in "12345678" and end not in at
+        ])
+        at[end] = at.pop(start)
+        moves.append(start + end)
+    return moves
+
+
+def test_random_games():
+    for seed in range(3):
+        for every in range(1, 6):
+            for says_who_began in (True, False):
+                listed = listing(record(random_moves(seed, 180), every, says_who_began))
+                assert "CUT" not in listed, (seed, every, says_who_began)
+
+
+def test_one_hard_gap_slows_no_other():
+    text = record(random_moves(3, 180), 2, True)
+    far = "snapshot Far\n" + "".join(f"  {symbol} at {space}\n" for space, symbol in opening().items())
+    assert listing(text.replace("snapshot S45\n", far + "snapshot S45\n")).count("CUT") == 2
+
+
+def test_higher_limits_cost_nothing_where_they_change_nothing():
+    text = record(random_moves(4, 3000), 2, True)
+    assert listing(text, "--turns", "1000", "--effort", "1000000000") == listing(text)
+
+
 test_written_down_every_round()
 test_written_down_every_three_turns()
+test_random_games()
+test_one_hard_gap_slows_no_other()
+test_higher_limits_cost_nothing_where_they_change_nothing()
