@@ -26,6 +26,7 @@
    remembered, in my order.
 10. If a gap gives no warning that other ways are open, higher limits never change its length or
     count, unless they explain a cut.
+11. I'm shown the same moves, verdicts and cuts as if every gap had been searched to its limits.
 
 ## Other rules
 - A move that every shortest explanation plays in a gap, though at different turns, is "certain,
@@ -35,6 +36,8 @@
   README.md has to warn of that.
 - It has to handle games with tens of pieces. `--effort` bounds the steps and jumps tried in a gap,
   and not the time for each or the memory of all the gaps.
+- A long game whose gaps are easy takes a few seconds at most at the default limits, whether or not a
+  snapshot says who's next.
 - The spec's simple rules are steps, jumps and chains of jumps, with or without a capture. Pieces
   aren't promoted, dropped onto the board or slid any distance, and nobody passes.
 - If a gap's explanations can't follow on from the turn order of the gaps before it, that later gap

@@ -22,6 +22,9 @@ between, and draws them as an animated SVG that plays in a browser.
 | `--turns N` | The most turns between two snapshots, counting every side's. It's 10 by default, and at most 1,000. A `turns` note replaces it for one gap. |
 | `--effort N` | About how many steps and jumps to try in each gap. A hard gap that uses up the default of 5000000 takes a few seconds, and up to a few hundred MB. It takes longer with hundreds of pieces, and the memory of gaps with very many explanations adds up. |
 
+An easy gap is searched only as far as could change the replay, so a long game of them takes seconds
+at most. A slip in the order of turns can make the gaps around it hard, as any of them might hide it.
+
 Name the record `-` to read standard input. The exit code is 0 for a replay, even one with cuts, 1
 for a mistake in the record, 2 for a wrong option, a file that can't be read or an output that would
 overwrite a record, and 3 if the output can't be written.
@@ -231,6 +234,8 @@ stop with no replay.
   The games are tried without notes, and with notes of which some are wrong.
 - That a remembered move is a guess only in the two cases above, on those random games.
 - That the default effort is enough for 1,000 remembered turns among 62 pieces, with long chains.
+- That stopping a gap's search early changes no move, verdict or cut, on random records, and that long
+  games of 32 pieces are quick.
 - The captions, on every record of three snapshots of a tiny game, and on random ones of up to eight.
   Unless they explain a cut, higher limits change no gap's number of turns or explanations, if its
   caption doesn't say that other ways are open.

@@ -10,6 +10,7 @@ import ./record { Record, Snapshot }
 import ./referee
 import ./search { Findings, Limits, Link }
 import ./stories { Passage }
+import ./survey { survey }
 import ./turn_order { Choice }
 
 pub data Turn { move: Move, certainty: Certainty, is_remembered: Bool = false }
@@ -78,10 +79,7 @@ fn explain_gaps(record: Record, limits: Limits) -> List<Gap> {
   claim stories.is_truthful(record, result) and stories.keeps_to_notes(record, result)
 
   snapshots = record.snapshots
-  findings = List.filled_by(snapshots.size - 1, gap => {
-    search.search(record.game, snapshots[gap], snapshots[gap + 1], limits)
-  })
-
+  findings = survey(record, limits)
   choices = turn_order.settle(findings.map(found => found.links), record.game.sides.size)
   are_open = doubt.open_gaps(choices, record.game.sides.size)
   gaps = List.filled_by(choices.size, gap => {

@@ -1,6 +1,8 @@
 // Small games that the tests share.
+import random
 import ./board { Board, Coordinate, Place, Space }
-import ./game { Game, Move, Piece, Rule, Side }
+import ./game { Game, Move, Piece, Rule, Side, SideIndex }
+import ./record { Record, Snapshot }
 
 // The spaces are numbered in reading order, so a position can be written as "A.B" + "...".
 pub fn grid(width: Size, height: Size) -> Board {
@@ -47,4 +49,30 @@ pub fn notation(game: Game, move: Move) -> Text {
   }
 
   text
+}
+
+// Two or three sides each have a piece, which strolls along a row of its own. So a gap can often be
+// crossed in several lengths, which hand the turn to different sides.
+pub fn random_stroll(edit rng: random.Rng) -> Record {
+  (sides, width) = (rng.between(2, 3), 4)
+  steps = [Rule { manner: :step, directions: [:left, :right] }]
+  var game = duel(grid(width, sides), steps)
+  if sides == 3 {
+    game.sides.push(Side { name: "Cyan", color: :green })
+    game.pieces.push(Piece { symbol: 'C', name: "cat", side: 2, rules: steps })
+  }
+
+  // A triangle lets a piece waste an odd number of turns.
+  for row in 0..sides {
+    if rng.chance(0.6) { game.board.add_line([row * width, row * width + 2]) }
+  }
+
+  snapshots = List.filled_by(rng.between(4, 8), _ => {
+    var position = List.filled(width * sides, u8('.'))
+    for row, piece in game.pieces { position[row * width + rng.below(width)] = piece.symbol }
+    next: SideIndex? = if rng.chance(0.15) { SideIndex(rng.below(sides)) } else { none }
+    Snapshot { label: "", position, next }
+  })
+
+  Record { title: "", game, snapshots }
 }

@@ -15,6 +15,10 @@ pub type TurnLimit = Int where 0 <= it <= 1000
 // Remembering a position of a large board takes memory, so that costs effort too.
 const spaces_per_effort = 64
 
+// Going on from a pause repeats the work before it, so a search pauses only in the first eighth of
+// its effort. A hard gap then takes little longer than it would in one go.
+const pausing_share = 8
+
 // How many turns a gap may take unless its notes say, and about how many steps and jumps may be
 // tried in searching it.
 pub data Limits { turns: TurnLimit, effort: Size }
@@ -24,8 +28,9 @@ pub data Limits { turns: TurnLimit, effort: Size }
 pub data Link { first: SideIndex, next: SideIndex, turns: Size, start: Node? }
 
 // There's a link for each pair of sides that the snapshots and notes allow. `stopped_at` is the
-// number of turns that was being tried if the effort ran out.
-pub data Findings { routes: Routes, links: List<Link>, stopped_at: Size? }
+// number of turns that was being tried if the effort ran out. `paused_after` is the effort that was
+// spent if the search stopped short of its limits, with links still to try.
+pub data Findings { routes: Routes, links: List<Link>, stopped_at: Size?, paused_after: Size? }
 
 // Whether the moves explain the gap, and fit what was written down about it and whose turn it was.
 pub spec fn crosses(
@@ -81,10 +86,19 @@ pub spec fn Findings.are_complete(self, game: Game, before: Snapshot, after: Sna
   }
 }
 
-pub fn search(game: Game, before: Snapshot, after: Snapshot, limits: Limits) -> Findings {
+// If it has found a way and spent `enough` effort, it may pause before it tries more turns.
+pub fn search(
+  game: Game,
+  before: Snapshot,
+  after: Snapshot,
+  limits: Limits,
+  enough: Size? = none,
+) -> Findings {
   claim result.are_complete(game, before, after)
 
-  var links = untried_links(game, before, after), stopped_at: Size? = none
+  var links = untried_links(game, before, after)
+  var stopped_at: Size? = none
+  var paused_after: Size? = none
   outlook = Outlook(game, after.position)
   var explorer = Explorer {
     game,
@@ -97,6 +111,14 @@ pub fn search(game: Game, before: Snapshot, after: Snapshot, limits: Limits) -> 
   spec untried = links
 
   for turns in 0..=(after.notes.turns?.most else limits.turns) {
+    if not links.any(link => link.start is none and link.turns == turns) { continue }
+    spent = Size(limits.effort - explorer.effort.left)
+    may_pause = enough is some(least) and least <= spent <= limits.effort / pausing_share
+    if may_pause and links.any(link => link.start is not none) {
+      paused_after = spent
+      break
+    }
+
     explorer.try_links(edit links, before.position, turns) catch _ {
       stopped_at = turns
       break
@@ -111,9 +133,10 @@ pub fn search(game: Game, before: Snapshot, after: Snapshot, limits: Limits) -> 
     routes: explorer.routes,
     links,
     stopped_at,
+    paused_after,
   })
 
-  Findings { routes: take explorer.routes, links, stopped_at }
+  Findings { routes: take explorer.routes, links, stopped_at, paused_after }
 }
 
 fn untried_links(game: Game, before: Snapshot, after: Snapshot) -> List<Link> {

@@ -1,7 +1,7 @@
 import random
-import ./game { Color, Piece, Rule, Side, SideIndex }
+import ./game { Rule }
 import ./record { Snapshot }
-import ./samples { duel, grid }
+import ./samples { duel, grid, random_stroll }
 import ./search { Limits, TurnLimit }
 
 // Each snapshot is one row of spaces, along which the pieces step.
@@ -58,37 +58,11 @@ fn check_summaries(shown: [Text], truth: [Text]) {
   }
 }
 
-// Two or three sides each have a piece, which strolls along a row of its own. So a gap can often be
-// crossed in several lengths, which hand the turn to different sides.
-fn random_stroll(edit rng: random.Rng) -> Record {
-  (sides, width) = (rng.between(2, 3), 4)
-  steps = [Rule { manner: :step, directions: [:left, :right] }]
-  var game = duel(grid(width, sides), steps)
-  if sides == 3 {
-    game.sides.push(Side { name: "Cyan", color: Color.green })
-    game.pieces.push(Piece { symbol: 'C', name: "cat", side: 2, rules: steps })
-  }
-
-  // A triangle lets a piece waste an odd number of turns.
-  for row in 0..sides {
-    if rng.chance(0.6) { game.board.add_line([row * width, row * width + 2]) }
-  }
-
-  snapshots = List.filled_by(rng.between(4, 8), _ => {
-    var position = List.filled(width * sides, u8('.'))
-    for row, piece in game.pieces { position[row * width + rng.below(width)] = piece.symbol }
-    next: SideIndex? = if rng.chance(0.15) { SideIndex(rng.below(sides)) } else { none }
-    Snapshot { label: "", position, next }
-  })
-
-  Record { title: "", game, snapshots }
-}
-
 test "nor do they in a longer record, unless they explain a cut" (seed: u32) {
   var rng = random.new(seed)
   for _ in 0..10 {
     record = random_stroll(edit rng)
-    var ladders = [
+    ladders = [
       List.filled_by(12, turns => Limits { ..roomy, turns: TurnLimit(turns) }),
       List.filled_by(12, step => Limits { ..roomy, effort: 20 * step }),
     ]
