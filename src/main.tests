@@ -1141,3 +1141,32 @@ test "no gap gives a count that a way beyond another gap's limit would change" w
   last_gap = "  {summary}\n  1. White: bee g3 → h3 ({verdict})"
   check_list("{record}\n  {note}", "{first_gaps}\n{last_gap}")
 }
+
+const hebrew_fox = """
+  title WEDNESDAY GAME GROUP: HOMEMADE WOLVES AND HOUNDS, SECOND ROUND
+  space 1 0 0
+  space 2 1 0
+  line 1 2
+  side אדום red
+  piece A שועל of אדום
+    step
+  snapshot בוקר
+    A at 1
+  snapshot ערב
+    A at 2
+  """
+
+test "Hebrew names are set apart in the captions, and left as they are in the list" with scenarios {
+  with_tool(() => {
+    drawn = run_command("-", input: hebrew_fox).stdout
+    expect drawn.contains(">\u{2068}בוקר\u{2069} → \u{2068}ערב\u{2069}<")
+    expect drawn.contains(">\u{2068}אדום\u{2069}: \u{2068}שועל\u{2069} 1 → 2<")
+    expect run_command("- --list", input: hebrew_fox).stdout.lines() == [
+      "WEDNESDAY GAME GROUP: HOMEMADE WOLVES AND HOUNDS, SECOND ROUND",
+      "",
+      "בוקר → ערב",
+      "  1 turn, the only shortest explanation.",
+      "  1. אדום: שועל 1 → 2 (certain)",
+    ]
+  })
+}
