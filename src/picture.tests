@@ -273,3 +273,44 @@ test "a remembered move is solid among guesses, and is counted as certain" {
   expect ending.trails.map(trail => trail.strokes[0].is_dashed) == [true, false, true]
   expect ending.panel.has("certain, order guessed, remembered")
 }
+
+// Draws a game that has each kind of caption. It has a name for the title, for each of two sides
+// and their pieces, for three spaces, and then for four snapshots.
+fn draw_with_names(names: [Text]) -> Text {
+  [title, red, blue, ant, bee, a, b, c, ..] = names else panic("there are twelve names")
+  board = "space {a} 0 0\nspace {b} 1 0\nspace {c} 2 0\nline {a} {b} {c}\n"
+  sides = "side {red} red\nside {blue} blue\n"
+  pieces = "piece A {ant} of {red}\n capture by jump\npiece B {bee} of {blue}\n step\n"
+  var shots = ""
+  for at, row in ["A.B", "..A", "A.B", "AB."] { shots.add("snapshot {names[8 + at]}\n {row}\n") }
+  playtest = record.parse("title {title}\n{board}{sides}{pieces}{shots}")
+  inferred = replay.infer(playtest, Limits { turns: 2, effort: 1000 })
+  expect inferred.gaps is [:explained(_), :cut(:piece_appears(_)), :explained(_)]
+  draw(inferred)
+}
+
+// Letters of Hebrew, Arabic, Thaana, N'Ko and Adlam, Arabic digits, presentation forms, and the
+// controls that turn text round, which a name may leave open.
+const right_to_left = "אשبيދߊ𞤀١٢שׁﻻ\u{200f}\u{202b}\u{202e}\u{2067}"
+
+test "no name can turn round what's beside it, whatever its script" (seed: u32) {
+  var rng = random.new(seed)
+  turning = right_to_left.char_list()
+  others = "a1!(\u{202c}\u{2066}\u{2069}".char_list()
+  names = List.filled_by(12, index => {
+    var chars = rng.sample(turning, rng.between(1, 2)) + rng.sample(others, rng.below(3))
+    rng.shuffle(edit chars)
+    "{chars.map(char => "{char}").join("")}{index}"
+  })
+
+  bare = names.map(name => name.char_list().filter(char => char is not '\u{2066}'..='\u{2069}'))
+  plain = viewer.lines(draw_with_names(List.filled_by(12, index => "§{Char(u8('a' + index))}")))
+  lines = viewer.lines(draw_with_names(names))
+  expect lines.size == plain.size
+  for at, line in lines {
+    pieces = plain[at].split_text("§").list()
+    (parts, rest) = viewer.isolates(line)
+    expect parts.map(part => part.char_list()) == pieces[1..].map(piece => bare[piece[0] - 'a'])
+    expect rest == pieces[0] + pieces[1..].map(piece => piece[1..]).join("")
+  }
+}

@@ -252,3 +252,25 @@ fn Spaces.trail(self, group: Element) -> Trail {
 
   Trail { strokes, is_faint: group.get("opacity") != "" }
 }
+
+// Returns every line of text, whenever it's shown.
+pub fn lines(svg: Str) -> List<Text> { parse(svg).words() }
+
+// Splits a line as Unicode's bidirectional algorithm does: into what's isolated, each part of which
+// is laid out by itself, and the rest, in which a part counts as a neutral sign. The isolating
+// characters are left out.
+pub fn isolates(line: Str) -> (List<Text>, Text) {
+  var parts = List<Text>(), rest = "", depth = 0
+  for char in line.chars {
+    match char {
+      '\u{2066}'..='\u{2068}' => {
+        if depth == 0 { parts.push("") }
+        depth += 1
+      }
+      '\u{2069}' => depth = max(depth - 1, 0)
+      else => if depth == 0 { rest.push_char(char) } else { parts[parts.size - 1].push_char(char) }
+    }
+  }
+
+  (parts, rest)
+}
