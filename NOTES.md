@@ -71,6 +71,9 @@
   `G at c1`, `turns 6` or `played G c3 c4`, with the game's own names, unless the lines below say the
   same. It may end like a note that isn't well formed, such as `turns 2000`.
 - A line ends with LF or CR LF. Any other line break inside one is a mistake, even in a comment.
+- In the SVG, a caption's spaces and a heading's labels run left to right in the order played, whatever
+  the script. Each name, label or title reads in the direction of its first letter. The list has no marks
+  of direction added.
 - The replay loops. A viewer that can't animate shows the first snapshot.
 - To `-o`, the word `snapshot` ends at anything but an ASCII letter or digit, so `snapshot:` counts. It
   counts after an unusual line break or a byte-order mark too, and in UTF-16.

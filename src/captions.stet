@@ -5,7 +5,7 @@ import ./layout
 import ./replay { Explanation, Replay, Turn }
 import ./storyboard { Span, Storyboard }
 import ./svg { Label, faint_ink, ink, number }
-import ./wording
+import ./wording { Medium }
 
 const full_width = 944.0
 const panel_left = 612.0
@@ -25,7 +25,7 @@ pub fn draw(replay: Replay, film: Storyboard) -> Text {
   title = Label { size: 28.0, room: full_width, is_bold: true }
   frame = "x='{panel_left}' y='{layout.top}' width='{panel_width}' height='{layout.side}' rx='18'"
   [
-    title.at(layout.left, 50.0, replay.record.title),
+    title.at(layout.left, 50.0, Medium.picture.name(replay.record.title)),
     "<rect {frame} fill='#fff' stroke='#e6dcc4'/>\n",
     key(),
     "<g id='snapshots'>\n{snapshot_banners(replay, film)}</g>\n",
@@ -46,7 +46,7 @@ fn snapshot_banners(replay: Replay, film: Storyboard) -> Text {
         film.length,
         [
           layout.square("fill='none' stroke='{gold}' stroke-width='5'"),
-          banner.at(layout.left, 88.0, "◆ As written down: {snapshot.label}"),
+          banner.at(layout.left, 88.0, "◆ As written down: {Medium.picture.name(snapshot.label)}"),
         ].join(""),
       )
     )
@@ -94,14 +94,14 @@ fn gap_panel(replay: Replay, film: Storyboard, gap: Size) -> Text {
   game = replay.record.game
   (summary, rows) = match replay.gaps[gap] {
     :explained(each) => (wording.explanation_words(each), move_rows(game, each, film, gap))
-    :cut(cut) => ("Cut. {wording.cut_words(game, cut)}", "")
+    :cut(cut) => ("Cut. {wording.cut_words(game, cut, :picture)}", "")
   }
 
   svg.during(
     film.with_ending(gap),
     film.length,
     [
-      heading.at(text_left, layout.top + 34.0, wording.gap_words(replay.record, gap)),
+      heading.at(text_left, layout.top + 34.0, wording.gap_words(replay.record, gap, :picture)),
       note.at(text_left, layout.top + 56.0, summary),
       "\n{rows}",
     ].join(""),
@@ -129,14 +129,14 @@ fn move_rows(game: Game, explanation: Explanation, film: Storyboard, gap: Size) 
 fn move_row(game: Game, turn: Turn, count: Int, y: F64) -> Text {
   side = game.sides[game.piece(turn.move.symbol).side]
   (x, room) = (text_left + 68.0, text_room - 68.0)
-  taken = wording.capture_words(game, turn.move).map(words => " · {words}") else ""
+  taken = wording.capture_words(game, turn.move, :picture).map(words => " · {words}") else ""
   [
     Label { ..note, room: 22.0, anchor: :end }.at(text_left + 16.0, y + 25.0, "{count}"),
     swatch(text_left + 26.0, y + 20.0, side.color.trail, turn.certainty),
     Label { size: 15.0, room }.at(
       x,
       y + 18.0,
-      "{side.name}: {wording.move_words(game, turn.move)}",
+      "{Medium.picture.name(side.name)}: {wording.move_words(game, turn.move, :picture)}",
     ),
     Label { ..note, size: 12.0, room }.at(x, y + 34.0, "{wording.verdict_words(turn)}{taken}"),
   ].join("")
@@ -188,9 +188,10 @@ fn snapshot_marks(replay: Replay, film: Storyboard) -> Text {
     // In a crowded timeline, a label is left out if it would run into the one before.
     room = min(110.0, 2.0 * min(x, 2.0 * layout.left + full_width - x) - 8.0)
     label = Label { ..note, size: 12.0, room, anchor: :middle }
-    half = label.width(snapshot.label) / 2.0
+    name = Medium.picture.name(snapshot.label)
+    half = label.width(name) / 2.0
     if x - half >= labeled_to {
-      marks.add("{label.at(x, timeline_y + 28.0, snapshot.label)}\n")
+      marks.add("{label.at(x, timeline_y + 28.0, name)}\n")
       labeled_to = x + half + 6.0
     }
   }

@@ -5,7 +5,7 @@ import ./layout { Layout, center }
 import ./replay { Replay, Turn }
 import ./storyboard { Span, Sprite, Storyboard }
 import ./svg { Label, number }
-import ./wording
+import ./wording { Medium }
 
 const width = 1000
 const height = 760
@@ -71,7 +71,7 @@ fn Painter.piece_shape(self, piece: Piece) -> Text {
 fn Painter.board(self) -> Text {
   board = @replay.record.game.board
   radius = @layout.radius
-  name = Label { size: radius * 0.46, room: radius, anchor: :middle, fill: svg.faint_ink }
+  label = Label { size: radius * 0.46, room: radius, anchor: :middle, fill: svg.faint_ink }
   var lines = "", spaces = ""
   for space, point in @layout.points {
     for neighbor in board.exits[space].neighbors {
@@ -81,7 +81,8 @@ fn Painter.board(self) -> Text {
     spaces.add(
       "<circle cx='{number(point.x)}' cy='{number(point.y)}' r='{number(radius * 0.56)}'/>"
     )
-    spaces.add("{name.at(point.x, point.y + radius * 0.16, board.name(space))}\n")
+    name = Medium.picture.name(board.name(space))
+    spaces.add("{label.at(point.x, point.y + radius * 0.16, name)}\n")
   }
 
   [
@@ -168,8 +169,8 @@ fn Painter.cuts(self) -> Text {
           layout.square("fill='{svg.ink}'"),
           "<path d='M{layout.left} {center.y}h{layout.side}' stroke='{svg.alarm}' stroke-width='96'/>",
           heading.at(center.x, center.y + 19.0, "CUT"),
-          line.at(center.x, center.y - 76.0, wording.gap_words(@replay.record, index)),
-          line.at(center.x, center.y + 90.0, wording.cut_words(@replay.record.game, cut)),
+          line.at(center.x, center.y - 76.0, wording.gap_words(@replay.record, index, :picture)),
+          line.at(center.x, center.y + 90.0, wording.cut_words(@replay.record.game, cut, :picture)),
         ].join(""),
       )
     )

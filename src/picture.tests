@@ -53,7 +53,7 @@ fn check_opening(panel: [Text], listing: [Text], turns: [Turn]) {
 
 fn check_cut(game: Game, scene: [Frame], heading: Text, cut: Cut) {
   for at, frame in scene {
-    expect frame.curtain == ["CUT", heading, wording.cut_words(game, cut)]
+    expect frame.curtain == ["CUT", heading, wording.cut_words(game, cut, :picture)]
     expect frame.trails.is_empty() and frame.moving.is_empty() and frame.lifted.is_empty()
     if at > 0 and frame.resting != scene[at - 1].resting { expect frame.is_board_hidden }
   }
@@ -111,7 +111,8 @@ fn check_dashes_show(trails: [Trail]) {
 
 fn check_caption(game: Game, row: [Text], count: Int, turn: Turn) {
   side = game.sides[game.piece(turn.move.symbol).side]
-  expect row[0] == "{count}" and row[1] == "{side.name}: {wording.move_words(game, turn.move)}"
+  expect row[0] == "{count}"
+    and row[1] == "{side.name}: {wording.move_words(game, turn.move, :picture)}"
   verdict = match turn.certainty {
     :certain => "certain"
     :certain_in_some_order => "certain, order guessed"
