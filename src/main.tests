@@ -2,6 +2,7 @@
 import random
 import server/scenarios { CommandResult, read_file, read_file_bytes, run_command, write_file }
 import ./sketch { random_sketch }
+import ./viewer
 
 const chase = """
   title Chase
@@ -1168,5 +1169,14 @@ test "Hebrew names are set apart in the captions, and left as they are in the li
       "  1 turn, the only shortest explanation.",
       "  1. אדום: שועל 1 → 2 (certain)",
     ]
+  })
+}
+
+test "a title in capitals is shrunk to fit between the margins" with scenarios {
+  with_tool(() => {
+    title = viewer.letterings(run_command("-", input: hebrew_fox).stdout)
+        .first_where(line => line.text.ends_with("SECOND ROUND"))
+      else panic("there's no title")
+    expect title.left == 28.0 and 850.0 < title.right <= 972.0
   })
 }

@@ -274,3 +274,64 @@ pub fn isolates(line: Str) -> (List<Text>, Text) {
 
   (parts, rest)
 }
+
+// Regular and bold widths in thousandths of the font's size, as Chromium measures them in
+// Liberation Sans, which has those of Helvetica and Arial.
+pub const glyphs: List<(Text, Int, Int)> = [
+  ("ijl", 222, 278),
+  ("|", 260, 280),
+  (" ,./I·", 278, 278),
+  ("!:;[]ft", 278, 333),
+  ("()-`", 333, 333),
+  ("r", 333, 389),
+  ("*", 389, 389),
+  ("^", 469, 584),
+  ("z", 500, 500),
+  ("Jcksvxy", 500, 556),
+  ("$0123456789_ae", 556, 556),
+  ("?Lbdghnopqu", 556, 611),
+  ("+=~×", 584, 584),
+  ("FTZ", 611, 611),
+  ("EPSVXYÉ", 667, 667),
+  ("ABK", 667, 722),
+  ("Д", 677, 712),
+  ("CDHNRU", 722, 722),
+  ("w", 722, 778),
+  ("Ω", 748, 802),
+  ("◆", 769, 769),
+  ("GOQО", 778, 778),
+  ("MΜ", 833, 833),
+  ("m", 833, 889),
+  ("Ψ", 835, 809),
+  ("%", 889, 889),
+  ("Ш", 917, 1005),
+  ("Ж", 923, 904),
+  ("Щ", 938, 1019),
+  ("W", 944, 944),
+  ("→ÆŒ", 1000, 1000),
+  ("Ю", 1010, 1031),
+  ("@", 1015, 975),
+]
+
+pub data Lettering { text: Text, left: F64, right: F64, y: F64, size: F64 }
+
+// Returns where each line of text begins and ends, if its characters are all among the glyphs.
+pub fn letterings(svg: Str) -> List<Lettering> {
+  parse(svg).all().filter(each => each.tag == "text").filter_map(line => {
+    var thousandths = 0
+    for char in line.text.chars {
+      (_, regular, bold) = try glyphs.first_where(glyph => glyph.0.contains("{char}"))
+      thousandths += if line.get("font-weight") == "bold" { bold } else { regular }
+    }
+
+    size = line.numbers("font-size")[0]
+    width = size * F64(thousandths) / 1000.0
+    left = line.numbers("x")[0] - match line.get("text-anchor") {
+      "middle" => width / 2.0
+      "end" => width
+      else => 0.0
+    }
+
+    Lettering { text: line.text, left, right: left + width, y: line.numbers("y")[0], size }
+  })
+}
