@@ -315,3 +315,42 @@ test "no name can turn round what's beside it, whatever its script" (seed: u32) 
     expect rest == pieces[0] + pieces[1..].map(piece => piece[1..]).join("")
   }
 }
+
+test "every label stays in its room, whatever its letters" (seed: u32) {
+  var rng = random.new(seed)
+
+  // A name has few kinds of letter, so that narrow ones don't make up for wide ones.
+  names = List.filled_by(12, index => {
+    letters = rng.sample(viewer.glyphs, 2).flat_map(glyph => glyph.0.replace(" ", "").char_list())
+    chosen = List.filled_by(rng.between(1, 70), _ => "{letters[rng.below(letters.size)]}")
+    "{chosen.join("")}{Char(u8('A' + index))}"
+  })
+
+  drawn = draw_with_names(names)
+  lines = viewer.letterings(drawn)
+  expect lines.size == viewer.lines(drawn).size
+  var timeline_used_to = 0.0
+  for line in lines {
+    middle = (line.left + line.right) / 2.0
+    (left, right) = if line.text is "A" | "B" {
+      (-100.0, 100.0)  // a piece, before it's scaled
+    } else if names[5..8].has(line.text) {
+      (middle - 15.0, middle + 15.0)  // a space
+    } else if line.y < layout.top {
+      (28.0, 972.0)  // the title or a banner
+    } else if line.y > 720.0 {
+      (max(timeline_used_to, middle - 55.0), min(1000.0, middle + 55.0))  // the timeline's labels
+    } else if line.y > layout.top + layout.side {
+      (28.0, 972.0)  // a cut on the timeline
+    } else if line.left < 612.0 {
+      (58.0, 558.0)  // a cut's curtain
+    } else {
+      (620.0, 954.0)  // the panel
+    }
+
+    if line.y > 720.0 { timeline_used_to = line.right }
+
+    // Places are written to two decimals.
+    expect left - 0.01 <= line.left and line.right <= right + 0.01
+  }
+}
