@@ -74,6 +74,9 @@
 - In the SVG, a caption's spaces and a heading's labels run left to right in the order played, whatever
   the script. Each name, label or title reads in the direction of its first letter. The list has no marks
   of direction added.
+- A title or a label that's too long for its room is shrunk to fit, in capitals too. That goes by the
+  widths in Helvetica or Arial, so a viewer that has neither may draw it a little wider. Beyond the
+  Latin alphabet, a letter that isn't a capital is taken to be of average width.
 - The replay loops. A viewer that can't animate shows the first snapshot.
 - To `-o`, the word `snapshot` ends at anything but an ASCII letter or digit, so `snapshot:` counts. It
   counts after an unusual line break or a byte-order mark too, and in UTF-16.

@@ -244,7 +244,8 @@ stop with no replay.
   move's caption is on screen. Each jump passes its piece, and no dashed trail lies on a solid one.
   The list, the captions, the trails and the opening count agree on which moves are guesses.
   The tests read it themselves, and don't run a browser.
-- That each right-to-left name is isolated in the SVG, so that it can't turn a caption round.
+- That each right-to-left name is isolated in the SVG, so that it can't turn a caption round, and that
+  every label stays in its room, by the widths of Helvetica's letters.
 - Reading records, against a second reader, with slips of one character, word or line. Each such text
   is refused at a line that's wrong, or read as just what it says.
 - Indenting, on random boards with spaces added in and around a drawing. Each space is where it
