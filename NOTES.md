@@ -1,14 +1,7 @@
 # Notes
 
 ## Open questions about the spec
-- You asked for every `guess, remembered` to become certain. In two cases that could break rule 3, so
-  the move is still a dashed `guess, remembered`. Would you rather change rule 3?
-  - A `played` line gives only the path. The move that's shown also says what it jumped and captured,
-    and another explanation may follow that path round the other side of a ring, or take another kind
-    of piece, or none. Should the path be called certain anyway, or should a note be able to say more?
-  - The same move is shown at a turn that you didn't remember too, and is certain there, but some
-    explanation doesn't play it that often. Should the remembered turn be the certain one instead? You
-    asked for the other to keep its verdict.
+None.
 
 ## Rules that must always hold
 1. Every move that I'm shown is legal by my rules, and the sides take turns, across snapshots too.
@@ -49,7 +42,6 @@
 - Two moves are the same only if the same kind of piece takes the same path and captures the same
   kinds. Pieces of one kind aren't told apart.
 - A move that's shown twice in a gap is certain only as many times as every explanation has it.
-- A side with no legal move, or no pieces left, ends the game.
 - Two equal snapshots take no turns, unless the turn order or the gap's notes need some.
 - A remembered move that would be a guess is `certain, order guessed, remembered`, and is drawn and
   counted as certain, wherever rule 3 allows. That changes no other verdict, and no gap's summary.

@@ -70,7 +70,8 @@ Headings begin at the margin, and what belongs to one is indented below it. A li
 diagonals cross. The spaces are named as in chess, with a1 at the bottom left. For another shape, or
 to add to a drawing, write `space NAME X Y`, with whole numbers and Y growing upward, and join
 spaces with `line NAME NAME ...`. A line that ends where it began is a ring. Pieces step to the next
-space on a line, and jump over it to the one after that on the same line.
+space on a line, and jump over it to the one after that on the same line. Lines are drawn straight,
+even through spaces that they skip.
 
 **Adding a space to a drawing.** `0 0` is the drawing's bottom left corner, however far it's
 indented: its leftmost column of spaces, on its last line. That's where a1 is, or would be. X grows
@@ -91,7 +92,8 @@ Directions, the picture and the rows of a drawn snapshot all go by these places,
 rows of one, three and four spaces. Two spaces can't be on one spot.
 
 **Sides** take turns in the order that they're listed. Each has a one-word name and a color: red,
-orange, yellow, green, blue, purple, black or white.
+orange, yellow, green, blue, purple, black or white. A side with no move or no pieces ends the game,
+but only when its turn comes. It's never skipped.
 
 **Pieces** have a capital letter or a digit, a one-word name, and at most one of each of these rules.
 A turn moves one piece by one rule.
@@ -105,7 +107,8 @@ A turn moves one piece by one rule.
 
 More words can follow a rule:
 - Directions limit it, as seen on the page: `up`, `down`, `left`, `right`, `up-left`, `up-right`,
-  `down-left`, `down-right`, `straight` for the first four, or `diagonal` for the last four.
+  `down-left`, `down-right`, `straight` for the first four, or `diagonal` for the last four. They add
+  up, so `diagonal up` allows all four diagonals and straight up. A checkers man is `up-left up-right`.
 - `friends`, `enemies` or `anyone` changes whose pieces it jumps or captures.
 - `chain` allows several jumps in one turn. A chain that doesn't capture can't return to a space.
 
@@ -114,7 +117,8 @@ to go on while it can.
 
 **Snapshots** have an optional label. Either draw each row of spaces, with `.` or `o` for an empty
 one, or list the pieces with `at`. If you know whose turn it was, add `next SIDE`, which can speed up
-the search and make more moves certain.
+the search and make more moves certain. A gap may run out of effort where a `next` would have saved it,
+even one that the rest of the record implies.
 
 ## What you remember of a gap
 
@@ -172,7 +176,8 @@ With them, `--list` prints:
 Only the explanations that fit your notes count toward "shortest" and "certain". So a note can
 lengthen its gap, make guesses certain, or settle the turn order in other gaps. Each `played` line
 marks the earliest turn that it can as `remembered`. Notes that no legal play fits make a cut, such as
-"No explanation fits the notes."
+"No explanation fits the notes." A cut gap's notes don't settle who's next. `played` lines don't raise
+`--turns`, so give a `turns` note too if there are more of them than that.
 
 **How remembered moves are judged.** Every explanation has to follow each path that you remember. So
 a remembered move is certain, with a solid trail, even where the search's limits leave other ways open
