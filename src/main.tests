@@ -1,4 +1,5 @@
 // These tests run the real main on a simulated machine.
+import file_details
 import random
 import server/scenarios { CommandResult, read_file, read_file_bytes, run_command, write_file }
 import ./sketch { random_sketch }
@@ -203,6 +204,18 @@ test "saving replaces a file if, and only if, no line of it is a snapshot's head
     } else {
       expect outcome == CommandResult {} and read_file("out") == chase_listing
     }
+  })
+}
+
+test "a file that can't be read might be a record, so it's left alone" with scenarios {
+  with_tool(() => {
+    write_file("out", one_step)
+    scenarios.main_host().edit_disk(disk => {
+      with Fs, Disk, FileInfo, FileControl = edit disk { file_details.chmod("out", 0o200) }
+    })
+
+    expect run_command("chase -o out") == failed(3, "\"out\": access is denied")
+    expect read_file("out") == one_step
   })
 }
 
