@@ -5,7 +5,7 @@ import server/scenarios { CommandResult, read_file, read_file_bytes, run_command
 import ./sketch { random_sketch }
 import ./viewer
 
-const chase = """
+const chase_game = """
   title Chase
   board
     o-o-o-o
@@ -18,6 +18,10 @@ const chase = """
     capture by jump
   piece G goose of Geese
     step
+  """
+
+const chase = """
+  {chase_game}
   snapshot Start
     next Fox
     F G . .
@@ -33,7 +37,8 @@ const chase = """
     . F G .
   """
 
-const chase_listing = """
+// The list of `chase`, as far as the heading of its last gap.
+const chase_list_opening = """
   Chase
 
   Start → Snapshot 2
@@ -44,12 +49,33 @@ const chase_listing = """
     CUT. No move could add the extra goose.
 
   Snapshot 3 → End
+  """
+
+const chase_list = """
+  {chase_list_opening}
     3 turns, one of 2 shortest explanations.
     1. Fox: fox a2 → b2 (guess)
     2. Geese: goose d1 → c1 (certain)
     3. Fox: fox b2 → b1 (guess)
-
   """
+
+fn lone_ant(rules: [Str] = ["step"]) -> Text {
+  "side Red red\npiece A ant of Red\n  {rules.join("\n  ")}"
+}
+
+fn ant_and_bee(ant_rules: [Str] = ["step"]) -> Text {
+  "{lone_ant(ant_rules)}\nside White white\npiece B bee of White\n  step"
+}
+
+// Writes snapshots that are labeled S0, S1 and so on. A semicolon in one begins a new line.
+fn snapshots(shots: [Str]) -> Text {
+  List.filled_by(shots.size, at => "snapshot S{at}\n  {shots[at].replace("; ", "\n  ")}\n").join("")
+}
+
+// `board` is what follows that heading.
+fn record_of(board: Str, game: Str, shots: [Str]) -> Text {
+  "board\n{board}\n{game}\n{snapshots(shots)}"
+}
 
 fn with_tool(scene: fn()) {
   scenarios.run(main, autostart: false, files: [("chase", chase)], scene)
@@ -59,39 +85,65 @@ fn failed(exit_code: u8, message: Str) -> CommandResult {
   CommandResult { exit_code, stderr: "replay: {message}\n" }
 }
 
+// Expects the record's whole list to be these lines, with no message and no failure.
+fn check_list(record: Str, expected: Str, options: Str = "") {
+  expect run_command("- --list {options}", input: record)
+    == CommandResult { stdout: "{expected}\n" }
+}
+
 test "the moves are listed, from a file or from standard input" with scenarios {
   with_tool(() => {
-    expect run_command("chase --list") == CommandResult { stdout: chase_listing }
+    expect run_command("chase --list") == CommandResult { stdout: "{chase_list}\n" }
     expect run_command("- --list -o out", input: chase) == CommandResult {}
-    expect read_file("out") == chase_listing
+    expect read_file("out") == "{chase_list}\n"
   })
 }
 
 test "the search's limits can be set" with scenarios {
+  hurried = """
+    Chase
+
+    Start → Snapshot 2
+      CUT. The search gave up while trying 1 turn.
+
+    Snapshot 2 → Snapshot 3
+      CUT. No move could add the extra goose.
+
+    Snapshot 3 → End
+      CUT. The search gave up while trying 3 turns.
+    """
+
   with_tool(() => {
-    expect run_command("chase --list --turns 2").stdout
-      .ends_with("CUT. No explanation within 2 turns.\n")
-    expect run_command("chase --list --effort 1").stdout
-      .ends_with("gave up while trying 3 turns.\n")
+    check_list(chase, "{chase_list_opening}\n  CUT. No explanation within 2 turns.", "--turns 2")
+    check_list(chase, hurried, "--effort 1")
     expect run_command("chase --turns 1001").exit_code == 2
     expect run_command("chase --effort -1").exit_code == 2
   })
 }
 
 test "a rival that the limits hide makes every move a guess, and the list says so" with scenarios {
+  record = "{chase_game}\n{snapshots(["F at a1; G at d1", "F at a2; G at d2"])}"
+  guessed = """
+    Chase
+
+    S0 → S1
+      2 turns. The search's limits leave other ways open.
+      1. Fox: fox a1 → a2 (guess)
+      2. Geese: goose d1 → d2 (guess)
+    """
+
+  settled = """
+    Chase
+
+    S0 → S1
+      2 turns, the only shortest explanation.
+      1. Geese: goose d1 → d2 (certain)
+      2. Fox: fox a1 → a2 (certain)
+    """
+
   with_tool(() => {
-    game = chase.cut_text("snapshot").0
-    record = "{game}snapshot\n F at a1\n G at d1\nsnapshot\n F at a2\n G at d2\n"
-    expect run_command("- --list --effort 4", input: record).stdout.lines()[3..] == [
-      "  2 turns. The search's limits leave other ways open.",
-      "  1. Fox: fox a1 → a2 (guess)",
-      "  2. Geese: goose d1 → d2 (guess)",
-    ]
-    expect run_command("- --list --effort 4", input: "{record} next Geese").stdout.lines()[3..] == [
-      "  2 turns, the only shortest explanation.",
-      "  1. Geese: goose d1 → d2 (certain)",
-      "  2. Fox: fox a1 → a2 (certain)",
-    ]
+    check_list(record, guessed, "--effort 4")
+    check_list("{record} next Geese", settled, "--effort 4")
   })
 }
 
@@ -129,15 +181,23 @@ test "a record from standard input isn't overwritten" with scenarios {
   })
 }
 
-const one_step = "board\n  o-o-o\n{lone_ant}\nsnapshot S0\n  A at a1\nsnapshot S1\n  A at b1\n"
+const one_step = record_of("  o-o-o", lone_ant(), ["A at a1", "A at b1"])
 
 test "nor is one that was changed on its way in" with scenarios {
+  expected = """
+    Playtest replay
+
+    S0 → S1
+      1 turn, the only shortest explanation.
+      1. Red: ant a1 → b1 (certain)
+    """
+
   with_tool(() => {
     write_file("r.txt", one_step)
     expect run_command("- -o r.txt", input: one_step.replace("S0", "Start"))
       == failed(2, "the output would overwrite the record")
-    expect run_command("r.txt --list").stdout
-      == "Playtest replay\n\nS0 → S1\n  1 turn, the only shortest explanation.\n  1. Red: ant a1 → b1 (certain)\n"
+    expect read_file("r.txt") == one_step
+    check_list(one_step, expected)
   })
 }
 
@@ -202,7 +262,7 @@ test "saving replaces a file if, and only if, no line of it is a snapshot's head
       expect outcome == failed(2, "the output would overwrite the record")
       expect read_file_bytes("out") == held
     } else {
-      expect outcome == CommandResult {} and read_file("out") == chase_listing
+      expect outcome == CommandResult {} and read_file("out") == "{chase_list}\n"
     }
   })
 }
@@ -262,69 +322,84 @@ fn indented(blanks: Size, rows: [Str]) -> Text {
   rows.map(row => "{" ".repeat(blanks)}{row}\n").join("")
 }
 
-// Lists how a lone ant gets from one snapshot to another. `board` is what follows that heading.
-fn list_walk(board: Str, rule: Str, start: Str, end: Str) -> CommandResult {
-  ant = "side Red red\npiece A ant of Red\n  {rule}\n"
-  shots = "snapshot Start\n  {start}\nsnapshot End\n  {end}\n"
-  run_command("- --list", input: "board\n{board}\n{ant}{shots}")
-}
-
-fn listed(lines: [Str]) -> CommandResult {
-  CommandResult { stdout: "Playtest replay\n\nStart → End\n{indented(2, lines)}" }
-}
-
 test "a space at the end of a row stays there when the drawing is indented" with scenarios {
-  with_tool(() => {
-    board = "{indented(each(2, 8), ["o-o-o"])}space gate 7 0\nline a1 b1 c1 gate"
-    expect list_walk(board, "step", ". . A .", ". . . A")
-      == listed(["1 turn, the only shortest explanation.", "1. Red: ant c1 → gate (certain)"])
-  })
+  board = "{indented(each(2, 8), ["o-o-o"])}space gate 7 0\nline a1 b1 c1 gate"
+  record = record_of(board, lone_ant(), [". . A .", ". . . A"])
+  expected = """
+    Playtest replay
+
+    S0 → S1
+      1 turn, the only shortest explanation.
+      1. Red: ant c1 → gate (certain)
+    """
+
+  with_tool(() => check_list(record, expected))
 }
 
 const two_rows = ["o-o-o", "| | |", "o-o-o"]
 
 test "a space is straight up from the drawn one that has the same X" with scenarios {
+  board = "{indented(each(2, 7), two_rows)}line b1 b2 home\n"
+  (game, shots) = (lone_ant(["step up"]), ["A at b1", "A at home"])
+  reached = """
+    Playtest replay
+
+    S0 → S1
+      2 turns, the only shortest explanation.
+      1. Red: ant b1 → b2 (certain)
+      2. Red: ant b2 → home (certain)
+    """
+
+  cut = """
+    Playtest replay
+
+    S0 → S1
+      CUT. No explanation within 10 turns.
+    """
+
   with_tool(() => {
-    board = "{indented(each(2, 7), two_rows)}line b1 b2 home\n"
-    expect list_walk("{board}space home 2 4", "step up", "A at b1", "A at home") == listed([
-      "2 turns, the only shortest explanation.",
-      "1. Red: ant b1 → b2 (certain)",
-      "2. Red: ant b2 → home (certain)",
-    ])
-    expect list_walk("{board}space home 4 4", "step up", "A at b1", "A at home")
-      == listed(["CUT. No explanation within 10 turns."])
+    check_list(record_of("{board}space home 2 4", game, shots), reached)
+    check_list(record_of("{board}space home 4 4", game, shots), cut)
   })
 }
 
 test "0 0 is a drawing's bottom left corner, even if that has no space" with scenarios {
-  with_tool(() => {
-    cross = indented(3, ["  o", "  |", "o-o-o", "  |", "  o"])
-    board = "{cross}space den 0 0\nspace nest -2 2\nline b1 den a2 nest"
-    expect list_walk(board, "step left up", "A at den", "A at nest") == listed([
-      "2 turns, the only shortest explanation.",
-      "1. Red: ant den → a2 (certain)",
-      "2. Red: ant a2 → nest (certain)",
-    ])
-  })
+  cross = indented(3, ["  o", "  |", "o-o-o", "  |", "  o"])
+  board = "{cross}space den 0 0\nspace nest -2 2\nline b1 den a2 nest"
+  record = record_of(board, lone_ant(["step left up"]), ["A at den", "A at nest"])
+  expected = """
+    Playtest replay
+
+    S0 → S1
+      2 turns, the only shortest explanation.
+      1. Red: ant den → a2 (certain)
+      2. Red: ant a2 → nest (certain)
+    """
+
+  with_tool(() => check_list(record, expected))
 }
 
 test "Y counts a drawing's lines, but not blank ones or comments" with scenarios {
-  with_tool(() => {
-    banks = "    o---o\n    |   |\n# the river\n\n    |   |\n    o---o\n"
-    board = "{banks}space ford 4 -1\nspace home 7 3\nline ford b1 b2 home"
-    expect list_walk(board, "step up right", "A at ford", "A at home") == listed([
-      "3 turns, the only shortest explanation.",
-      "1. Red: ant ford → b1 (certain)",
-      "2. Red: ant b1 → b2 (certain)",
-      "3. Red: ant b2 → home (certain)",
-    ])
-  })
+  banks = "    o---o\n    |   |\n# the river\n\n    |   |\n    o---o\n"
+  board = "{banks}space ford 4 -1\nspace home 7 3\nline ford b1 b2 home"
+  record = record_of(board, lone_ant(["step up right"]), ["A at ford", "A at home"])
+  expected = """
+    Playtest replay
+
+    S0 → S1
+      3 turns, the only shortest explanation.
+      1. Red: ant ford → b1 (certain)
+      2. Red: ant b1 → b2 (certain)
+      3. Red: ant b2 → home (certain)
+    """
+
+  with_tool(() => check_list(record, expected))
 }
 
 test "a space on the spot of a drawn one is a mistake, which names that one" with scenarios {
   with_tool(() => {
     board = "{indented(4, two_rows)}space home 4 2\nline b2 home"
-    expect list_walk(board, "step", "A at b2", "A at home")
+    expect run_command("- --list", input: record_of(board, lone_ant(), ["A at b2", "A at home"]))
       == failed(1, "line 5: the space c2 is already at that spot")
   })
 }
@@ -334,8 +409,8 @@ test "however far a drawing is indented, the list and the SVG are the same" (see
   with_tool(() => {
     var rng = random.new(seed)
     sketch = random_sketch(edit rng)
-    var game = "side Red red\npiece A ant of Red\n  step straight\n"
-    for place in rng.sample(sketch.places, 3) { game.add("snapshot\n  A at {place.name}\n") }
+    stops = rng.sample(sketch.places, 3).map(place => "A at {place.name}")
+    game = "{lone_ant(["step straight"])}\n{snapshots(stops.map(stop => stop[..]))}"
 
     // In a sketch's text, only the drawing is indented.
     moved = sketch.text.replace("\n ", "\n {" ".repeat(blanks)}")
@@ -347,21 +422,12 @@ test "however far a drawing is indented, the list and the SVG are the same" (see
   })
 }
 
-fn check_list(record: Str, expected: Str, options: Str = "") {
-  with_tool(() => {
-    expect run_command("- --list {options}", input: record)
-      == CommandResult { stdout: "{expected}\n" }
-  })
-}
-
-const lone_ant = "side Red red\npiece A ant of Red\n  step"
-
 test "a count of turns replaces --turns, and can lengthen a gap" with scenarios {
   record = """
     title To and fro
     board
       o-o
-    {lone_ant}
+    {lone_ant()}
     snapshot S0
       A .
     snapshot S1
@@ -394,21 +460,21 @@ test "a count of turns replaces --turns, and can lengthen a gap" with scenarios 
       The board didn't change.
     """
 
-  check_list(record, expected, "--turns 1")
+  with_tool(() => check_list(record, expected, "--turns 1"))
 }
 
 test "a note under the first snapshot is a mistake" with scenarios {
   with_tool(() => {
-    shots =
-      "snapshot Start\n  A at a1\n  {each("turns 1", "played A a1 b1")}\nsnapshot End\n  A at b1\n"
-    expect run_command("- --list", input: "board\n  o-o\n{lone_ant}\n{shots}")
+    shots = ["A at a1; {each("turns 1", "played A a1 b1")}", "A at b1"]
+    expect run_command("- --list", input: record_of("  o-o", lone_ant(), shots))
       == failed(1, "line 8: no gap ends at the first snapshot, so put this note under a later one")
   })
 }
 
 test "so is a remembered move to a space that isn't there" with scenarios {
   with_tool(() => {
-    expect list_walk("  o-o", "step", "A .", ". A\n  played A a1 z9")
+    shots = ["A .", ". A; played A a1 z9"]
+    expect run_command("- --list", input: record_of("  o-o", lone_ant(), shots))
       == failed(1, "line 10: there's no space named z9")
   })
 }
@@ -421,9 +487,7 @@ test "a remembered move picks the way round, and one that's written twice is pla
       o-o
       | |
       o-o
-    side Red red
-    piece A ant of Red
-      step
+    {lone_ant()}
     snapshot S0
       A at a1
     snapshot S1
@@ -460,7 +524,7 @@ test "a remembered move picks the way round, and one that's written twice is pla
       4. Red: ant a1 → b1 (certain, remembered)
     """
 
-  check_list(record, expected)
+  with_tool(() => check_list(record, expected))
 }
 
 test "a remembered move fits whatever it captured, but not part of a chain" with scenarios {
@@ -511,7 +575,7 @@ test "a remembered move fits whatever it captured, but not part of a chain" with
       CUT. No explanation fits the notes.
     """
 
-  check_list(record, expected)
+  with_tool(() => check_list(record, expected))
 }
 
 test "the order of remembered moves settles who went first in other gaps" with scenarios {
@@ -562,7 +626,7 @@ test "the order of remembered moves settles who went first in other gaps" with s
       CUT. No explanation found keeps the order of turns.
     """
 
-  check_list(record, expected)
+  with_tool(() => check_list(record, expected))
 }
 
 test "notes that no legal play fits make a cut" with scenarios {
@@ -612,7 +676,7 @@ test "notes that no legal play fits make a cut" with scenarios {
       2. Red: ant c1 → d1 (certain)
     """
 
-  check_list(record, expected)
+  with_tool(() => check_list(record, expected))
 }
 
 test "fourteen turns of halma come back just as they're remembered" with scenarios {
@@ -686,36 +750,36 @@ test "fourteen turns of halma come back just as they're remembered" with scenari
       14. White: bee f3 → h5 → h3 → f5 → d7 → d5 (certain, remembered)
     """
 
-  check_list(record, expected)
+  with_tool(() => check_list(record, expected))
 }
 
-test "a remembered move's order may be guessed, and so may the piece that it jumped"
-    with scenarios {
-  with_tool(() => {
-    pair = list_walk("  o-o\n  o-o", "step", "A at a1 a2", "A at b1 b2\n  played A a1 b1")
-    expect pair == listed([
-      "2 turns, one of 2 shortest explanations.",
-      "1. Red: ant a2 → b2 (certain, order guessed)",
-      "2. Red: ant a1 → b1 (certain, order guessed, remembered)",
-    ])
+test "a remembered move's order may be guessed" with scenarios {
+  record = record_of("  o-o\n  o-o", lone_ant(), ["A at a1 a2", "A at b1 b2; played A a1 b1"])
+  expected = """
+    Playtest replay
 
-    // The note doesn't say which way round the ring the jump went.
-    ring = "  o-o\n  o-o\nline a1 a2 b2 b1 a1"
-    expect list_walk(ring, "jump", "A at a1 a2 b1", "A at b2 a2 b1\n  played A a1 b2") == listed([
-      "1 turn, one of 2 shortest explanations.",
-      "1. Red: ant a1 → b2 (guess, remembered)",
-    ])
-  })
+    S0 → S1
+      2 turns, one of 2 shortest explanations.
+      1. Red: ant a2 → b2 (certain, order guessed)
+      2. Red: ant a1 → b1 (certain, order guessed, remembered)
+    """
+
+  with_tool(() => check_list(record, expected))
 }
 
-const ant_and_bee = """
-  side Red red
-  side White white
-  piece A ant of Red
-    step
-  piece B bee of White
-    step
-  """
+test "a remembered jump is a guess if the search finds it both ways round a ring" with scenarios {
+  ring = "  o-o\n  o-o\nline a1 a2 b2 b1 a1"
+  record = record_of(ring, lone_ant(["jump"]), ["A at a1 a2 b1", "A at b2 a2 b1; played A a1 b2"])
+  expected = """
+    Playtest replay
+
+    S0 → S1
+      1 turn, one of 2 shortest explanations.
+      1. Red: ant a1 → b2 (guess, remembered)
+    """
+
+  with_tool(() => check_list(record, expected))
+}
 
 test "a remembered move is certain, though the limits leave other ways open" with scenarios {
   record = """
@@ -723,7 +787,7 @@ test "a remembered move is certain, though the limits leave other ways open" wit
     board
       o-o-o-o
       o-o-o-o
-    {ant_and_bee}
+    {ant_and_bee()}
     snapshot S0
       next Red
       A at a1
@@ -753,7 +817,7 @@ test "a remembered move is certain, though the limits leave other ways open" wit
       3. White: bee a2 → b2 (guess)
     """
 
-  check_list(record, expected, "--turns 3")
+  with_tool(() => check_list(record, expected, "--turns 3"))
 }
 
 test "so is every move of a gap, if they're all remembered" with scenarios {
@@ -762,7 +826,7 @@ test "so is every move of a gap, if they're all remembered" with scenarios {
     board
       o-o-o-o
       o-o-o-o
-    {ant_and_bee}
+    {ant_and_bee()}
     snapshot S0
       next Red
       A at a1
@@ -794,7 +858,7 @@ test "so is every move of a gap, if they're all remembered" with scenarios {
       3. White: bee a2 → b2 (guess)
     """
 
-  check_list(record, expected, "--turns 3")
+  with_tool(() => check_list(record, expected, "--turns 3"))
 }
 
 test "a remembered move that the search finds certain keeps its words" with scenarios {
@@ -803,7 +867,7 @@ test "a remembered move that the search finds certain keeps its words" with scen
     board
       o-o-o-o
       o-o-o-o
-    {ant_and_bee}
+    {ant_and_bee()}
     snapshot S0
       next Red
       A at a1
@@ -834,7 +898,7 @@ test "a remembered move that the search finds certain keeps its words" with scen
       3. White: bee a2 → b2 (guess)
     """
 
-  check_list(record, expected, "--turns 3")
+  with_tool(() => check_list(record, expected, "--turns 3"))
 }
 
 test "the moves around remembered ones in a long gap are still guesses" with scenarios {
@@ -843,7 +907,7 @@ test "the moves around remembered ones in a long gap are still guesses" with sce
     board
       o-o-o-o-o-o-o
       o-o-o-o-o-o-o
-    {ant_and_bee}
+    {ant_and_bee()}
     snapshot S0
       next Red
       A at a1
@@ -881,7 +945,7 @@ test "the moves around remembered ones in a long gap are still guesses" with sce
       3. Red: ant e1 → f1 (guess)
     """
 
-  check_list(record, expected)
+  with_tool(() => check_list(record, expected))
 }
 
 test "a move that's remembered twice is certain twice" with scenarios {
@@ -890,7 +954,7 @@ test "a move that's remembered twice is certain twice" with scenarios {
     board
       o-o-o-o
       o-o-o-o
-    {ant_and_bee}
+    {ant_and_bee()}
     snapshot S0
       next Red
       A at a1
@@ -923,7 +987,7 @@ test "a move that's remembered twice is certain twice" with scenarios {
       3. White: bee b2 → c2 (guess)
     """
 
-  check_list(record, expected, "--turns 5")
+  with_tool(() => check_list(record, expected, "--turns 5"))
 }
 
 test "a remembered chain of captures is certain too" with scenarios {
@@ -968,7 +1032,7 @@ test "a remembered chain of captures is certain too" with scenarios {
       3. Fox: fox d1 → e1 (guess)
     """
 
-  check_list(record, expected, "--turns 3")
+  with_tool(() => check_list(record, expected, "--turns 3"))
 }
 
 test "a remembered move that no play fits is still a cut" with scenarios {
@@ -977,7 +1041,7 @@ test "a remembered move that no play fits is still a cut" with scenarios {
     board
       o-o-o-o
       o-o-o-o
-    {ant_and_bee}
+    {ant_and_bee()}
     snapshot S0
       next Red
       A at a1
@@ -995,18 +1059,7 @@ test "a remembered move that no play fits is still a cut" with scenarios {
       CUT. No explanation within 3 turns fits the notes.
     """
 
-  check_list(record, expected, "--turns 3")
-}
-
-// Lists the moves of a first gap that takes all the turns allowed. The next gap would be shorter if
-// the other side began it, so a way beyond the limit might be as short overall.
-fn open_gap(game: Str, shots: [Str], turns: Int) -> List<Text> {
-  record = game + shots.map(shot => "\nsnapshot\n  {shot.replace("; ", "\n  ")}").join("")
-  lines = run_command("- --list --turns {turns}", input: record).stdout
-    .lines()
-    .map(each => "{each.trim()}")
-  expect lines[3].ends_with("The search's limits leave other ways open.")
-  copy lines[4..4 + turns]
+  with_tool(() => check_list(record, expected, "--turns 3"))
 }
 
 const farmyard = """
@@ -1027,77 +1080,143 @@ const farmyard = """
     capture by jump
   """
 
+// In this test and the next three, the first gap takes all the turns allowed. The second would be
+// shorter if the other side began it, so a way beyond the limit might be as short overall.
 test "a remembered capture is certain if only one kind of piece was lost" with scenarios {
-  with_tool(() => {
-    shots = [
-      "next Birds; F at a2; G at b1 b3; D at e1",
-      "played F a2 c2; F at a2; D at e1",
-      "F at a1; D at e1",
-    ]
+  shots = [
+    "next Birds; F at a2; G at b1 b3; D at e1",
+    "played F a2 c2; F at a2; D at e1",
+    "F at a1; D at e1",
+  ]
 
-    expect open_gap(farmyard, shots, 4)[1]
-      == "2. Fox: fox a2 × c2, takes goose b2 (certain, order guessed, remembered)"
-  })
+  expected = """
+    Playtest replay
+
+    S0 → S1
+      4 turns. The search's limits leave other ways open.
+      1. Birds: goose b3 → b2 (guess)
+      2. Fox: fox a2 × c2, takes goose b2 (certain, order guessed, remembered)
+      3. Birds: goose b1 → b2 (guess)
+      4. Fox: fox c2 × a2, takes goose b2 (guess)
+
+    S1 → S2
+      3 turns. The search's limits leave other ways open.
+      1. Birds: duck e1 → d1 (guess)
+      2. Fox: fox a2 → a1 (certain, order guessed)
+      3. Birds: duck d1 → e1 (guess)
+    """
+
+  with_tool(() => check_list("{farmyard}\n{snapshots(shots)}", expected, "--turns 4"))
 }
 
 test "but it's still a guess if it might have taken another kind" with scenarios {
-  with_tool(() => {
-    // The goose and the duck could have been taken in either order.
-    shots = [
-      "next Birds; F at a2; G at b3; D at b1 e1",
-      "played F a2 c2; F at a2; D at e1",
-      "F at a1; D at e1",
-    ]
+  // The goose and the duck could have been taken in either order.
+  shots = [
+    "next Birds; F at a2; G at b3; D at b1 e1",
+    "played F a2 c2; F at a2; D at e1",
+    "F at a1; D at e1",
+  ]
 
-    expect open_gap(farmyard, shots, 4)[1]
-      == "2. Fox: fox a2 × c2, takes goose b2 (guess, remembered)"
-  })
+  expected = """
+    Playtest replay
+
+    S0 → S1
+      4 turns. The search's limits leave other ways open.
+      1. Birds: goose b3 → b2 (guess)
+      2. Fox: fox a2 × c2, takes goose b2 (guess, remembered)
+      3. Birds: duck b1 → b2 (guess)
+      4. Fox: fox c2 × a2, takes duck b2 (guess)
+
+    S1 → S2
+      3 turns. The search's limits leave other ways open.
+      1. Birds: duck e1 → d1 (guess)
+      2. Fox: fox a2 → a1 (certain, order guessed)
+      3. Birds: duck d1 → e1 (guess)
+    """
+
+  with_tool(() => check_list("{farmyard}\n{snapshots(shots)}", expected, "--turns 4"))
 }
 
 test "a remembered step is certain unless it might have been a capture" with scenarios {
-  with_tool(() => {
-    game = "board\n  o-o-o-o\n  o-o-o-o\n{ant_and_bee.replace("step\npiece", "step\n  capture by step\npiece")}"
-    (lost, verdict) = each(("", "certain, order guessed"), ("d1", "guess"))
-    shots = [
-      "next Red; A at a1; B at a2 {lost}",
-      "played A a1 b1; A at d1; B at c2",
-      "A at c1; B at c2",
-    ]
+  (lost, verdict, last_move) =
+    each(("", "certain, order guessed", "c1 → d1"), ("d1", "guess", "c1 × d1, takes bee d1"))
 
-    expect open_gap(game, shots, 5)[0] == "1. Red: ant a1 → b1 ({verdict}, remembered)"
-  })
+  record = record_of("  o-o-o-o\n  o-o-o-o", ant_and_bee(["step", "capture by step"]), [
+    "next Red; A at a1; B at a2 {lost}",
+    "played A a1 b1; A at d1; B at c2",
+    "A at c1; B at c2",
+  ])
+
+  expected = """
+    Playtest replay
+
+    S0 → S1
+      5 turns. The search's limits leave other ways open.
+      1. Red: ant a1 → b1 ({verdict}, remembered)
+      2. White: bee a2 → b2 (guess)
+      3. Red: ant b1 → c1 (guess)
+      4. White: bee b2 → c2 (guess)
+      5. Red: ant {last_move} (guess)
+
+    S1 → S2
+      3 turns. The search's limits leave other ways open.
+      1. White: bee c2 → b2 (guess)
+      2. Red: ant d1 → c1 (certain, order guessed)
+      3. White: bee b2 → c2 (guess)
+    """
+
+  with_tool(() => check_list(record, expected, "--turns 5"))
 }
 
 test "a remembered jump is certain unless it might have gone the other way round a ring"
     with scenarios {
-  with_tool(() => {
-    (line, verdict) = each(("a1 a2 b2", "certain, order guessed"), ("a1 a2 b2 b1 a1", "guess"))
-    board = "board\n  o-o o-o\n  o-o o-o\nline {line}\n"
-    game = board + ant_and_bee.replace("step\npiece", "jump\npiece P post of Red\npiece")
-    shots = [
-      "next Red; A at a1; P at a2 b1; B at c1",
-      "played A a1 b2; played A b2 a1; A at b2; P at a2 b1; B at c1",
-      "A at a1; P at a2 b1; B at c1",
-    ]
+  (line, verdict) = each(("a1 a2 b2", "certain, order guessed"), ("a1 a2 b2 b1 a1", "guess"))
+  game = "{ant_and_bee(["jump"])}\npiece P post of Red"
+  record = record_of("  o-o o-o\n  o-o o-o\nline {line}", game, [
+    "next Red; A at a1; P at a2 b1; B at c1",
+    "played A a1 b2; played A b2 a1; A at b2; P at a2 b1; B at c1",
+    "A at a1; P at a2 b1; B at c1",
+  ])
 
-    expect open_gap(game, shots, 5)[0] == "1. Red: ant a1 → b2 ({verdict}, remembered)"
-  })
+  expected = """
+    Playtest replay
+
+    S0 → S1
+      5 turns. The search's limits leave other ways open.
+      1. Red: ant a1 → b2 ({verdict}, remembered)
+      2. White: bee c1 → d1 (guess)
+      3. Red: ant b2 → a1 ({verdict}, remembered)
+      4. White: bee d1 → c1 (guess)
+      5. Red: ant a1 → b2 (guess)
+
+    S1 → S2
+      3 turns. The search's limits leave other ways open.
+      1. White: bee c1 → d1 (guess)
+      2. Red: ant b2 → a1 ({verdict})
+      3. White: bee d1 → c1 (guess)
+    """
+
+  with_tool(() => check_list(record, expected, "--turns 5"))
 }
 
 test "a remembered move is still a guess if it would be certain more often than it must have happened"
     with scenarios {
-  with_tool(() => {
-    // By way of a2 and b2, the ant goes from a1 to b1 just once.
-    notes = "turns 5\n  played A b1 a1\n  played A a1 b1"
-    expect list_walk("  o-o\n  | |\n  o-o", "step", "A at a1", "A at b1\n  {notes}") == listed([
-      "5 turns, one of 6 shortest explanations.",
-      "1. Red: ant a1 → b1 (certain, order guessed)",
-      "2. Red: ant b1 → a1 (certain, order guessed, remembered)",
-      "3. Red: ant a1 → b1 (guess, remembered)",
-      "4. Red: ant b1 → a1 (guess)",
-      "5. Red: ant a1 → b1 (guess)",
-    ])
-  })
+  // By way of a2 and b2, the ant goes from a1 to b1 just once.
+  shots = ["A at a1", "A at b1; turns 5; played A b1 a1; played A a1 b1"]
+  record = record_of("  o-o\n  | |\n  o-o", lone_ant(), shots)
+  expected = """
+    Playtest replay
+
+    S0 → S1
+      5 turns, one of 6 shortest explanations.
+      1. Red: ant a1 → b1 (certain, order guessed)
+      2. Red: ant b1 → a1 (certain, order guessed, remembered)
+      3. Red: ant a1 → b1 (guess, remembered)
+      4. Red: ant b1 → a1 (guess)
+      5. Red: ant a1 → b1 (guess)
+    """
+
+  with_tool(() => check_list(record, expected))
 }
 
 test "no gap gives a count that a way beyond another gap's limit would change" with scenarios {
@@ -1107,7 +1226,7 @@ test "no gap gives a count that a way beyond another gap's limit would change" w
       o-o-o-o-o-o
       |/
       o
-    {ant_and_bee}
+    {ant_and_bee()}
     snapshot S0
       A at a2
       B at a3
@@ -1153,7 +1272,7 @@ test "no gap gives a count that a way beyond another gap's limit would change" w
   )
 
   last_gap = "  {summary}\n  1. White: bee g3 → h3 ({verdict})"
-  check_list("{record}\n  {note}", "{first_gaps}\n{last_gap}")
+  with_tool(() => check_list("{record}\n  {note}", "{first_gaps}\n{last_gap}"))
 }
 
 const hebrew_fox = """
@@ -1171,17 +1290,19 @@ const hebrew_fox = """
   """
 
 test "Hebrew names are set apart in the captions, and left as they are in the list" with scenarios {
+  expected = """
+    WEDNESDAY GAME GROUP: HOMEMADE WOLVES AND HOUNDS, SECOND ROUND
+
+    בוקר → ערב
+      1 turn, the only shortest explanation.
+      1. אדום: שועל 1 → 2 (certain)
+    """
+
   with_tool(() => {
     drawn = run_command("-", input: hebrew_fox).stdout
     expect drawn.contains(">\u{2068}בוקר\u{2069} → \u{2068}ערב\u{2069}<")
     expect drawn.contains(">\u{2068}אדום\u{2069}: \u{2068}שועל\u{2069} 1 → 2<")
-    expect run_command("- --list", input: hebrew_fox).stdout.lines() == [
-      "WEDNESDAY GAME GROUP: HOMEMADE WOLVES AND HOUNDS, SECOND ROUND",
-      "",
-      "בוקר → ערב",
-      "  1 turn, the only shortest explanation.",
-      "  1. אדום: שועל 1 → 2 (certain)",
-    ]
+    check_list(hebrew_fox, expected)
   })
 }
 
