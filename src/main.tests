@@ -165,7 +165,8 @@ test "a letter that isn't in UTF-8 is reported with its line" with scenarios {
   })
 }
 
-test "so is any stray byte, anywhere" (place: u16, byte: u8) with scenarios {
+test "a byte that isn't UTF-8 is reported with its line, wherever it is" (place: u16, byte: u8)
+    with scenarios {
   with_tool(() => {
     at = Int(place) % (chase.size + 1)
     expect run_command("-", input: concat([chase[..at], [byte | 0x80], chase[at..]]))
@@ -183,7 +184,7 @@ test "a record from standard input isn't overwritten" with scenarios {
 
 const one_step = record_of("  o-o-o", lone_ant(), ["A at a1", "A at b1"])
 
-test "nor is one that was changed on its way in" with scenarios {
+test "a record that was changed on its way in isn't overwritten" with scenarios {
   expected = """
     Playtest replay
 
@@ -201,7 +202,7 @@ test "nor is one that was changed on its way in" with scenarios {
   })
 }
 
-test "nor is another record, even if it has a mistake" with scenarios {
+test "a record that wasn't the input isn't overwritten, even if it has a mistake" with scenarios {
   with_tool(() => {
     slip = one_step.replace("b1", "z9")
     write_file("mended.txt", one_step)
@@ -267,7 +268,7 @@ test "saving replaces a file if, and only if, no line of it is a snapshot's head
   })
 }
 
-test "a file that can't be read might be a record, so it's left alone" with scenarios {
+test "a file that can't be read might be a record, so it isn't overwritten" with scenarios {
   with_tool(() => {
     write_file("out", one_step)
     scenarios.main_host().edit_disk(disk => {
@@ -279,7 +280,7 @@ test "a file that can't be read might be a record, so it's left alone" with scen
   })
 }
 
-test "an earlier SVG is replaced" with scenarios {
+test "saving replaces an earlier SVG" with scenarios {
   with_tool(() => {
     write_file("out", run_command("chase").stdout)
     expect run_command("- -o out", input: one_step) == CommandResult {}
@@ -471,7 +472,7 @@ test "a note under the first snapshot is a mistake" with scenarios {
   })
 }
 
-test "so is a remembered move to a space that isn't there" with scenarios {
+test "a remembered move to a space that isn't there is a mistake" with scenarios {
   with_tool(() => {
     shots = ["A .", ". A; played A a1 z9"]
     expect run_command("- --list", input: record_of("  o-o", lone_ant(), shots))
@@ -820,7 +821,8 @@ test "a remembered move is certain, though the limits leave other ways open" wit
   with_tool(() => check_list(record, expected, "--turns 3"))
 }
 
-test "so is every move of a gap, if they're all remembered" with scenarios {
+test "every move of a gap is certain if all are remembered, though other ways are open"
+    with scenarios {
   record = """
     title I saw them all
     board
@@ -861,7 +863,7 @@ test "so is every move of a gap, if they're all remembered" with scenarios {
   with_tool(() => check_list(record, expected, "--turns 3"))
 }
 
-test "a remembered move that the search finds certain keeps its words" with scenarios {
+test "a remembered move's order isn't guessed if the search fixes its turn" with scenarios {
   record = """
     title I counted too
     board
@@ -901,7 +903,7 @@ test "a remembered move that the search finds certain keeps its words" with scen
   with_tool(() => check_list(record, expected, "--turns 3"))
 }
 
-test "the moves around remembered ones in a long gap are still guesses" with scenarios {
+test "the moves around remembered ones in a long gap are guesses" with scenarios {
   record = """
     title A long march
     board
@@ -990,7 +992,7 @@ test "a move that's remembered twice is certain twice" with scenarios {
   with_tool(() => check_list(record, expected, "--turns 5"))
 }
 
-test "a remembered chain of captures is certain too" with scenarios {
+test "a remembered chain of captures is certain, though other ways are open" with scenarios {
   record = """
     title Two geese at once
     board
@@ -1035,7 +1037,7 @@ test "a remembered chain of captures is certain too" with scenarios {
   with_tool(() => check_list(record, expected, "--turns 3"))
 }
 
-test "a remembered move that no play fits is still a cut" with scenarios {
+test "a remembered move that no play fits makes a cut" with scenarios {
   record = """
     title Still a cut
     board
@@ -1109,7 +1111,7 @@ test "a remembered capture is certain if only one kind of piece was lost" with s
   with_tool(() => check_list("{farmyard}\n{snapshots(shots)}", expected, "--turns 4"))
 }
 
-test "but it's still a guess if it might have taken another kind" with scenarios {
+test "a remembered capture is a guess if it might have taken another kind" with scenarios {
   // The goose and the duck could have been taken in either order.
   shots = [
     "next Birds; F at a2; G at b3; D at b1 e1",
@@ -1199,7 +1201,7 @@ test "a remembered jump is certain unless it might have gone the other way round
   with_tool(() => check_list(record, expected, "--turns 5"))
 }
 
-test "a remembered move is still a guess if it would be certain more often than it must have happened"
+test "a remembered move is a guess if it would be certain more often than it must have happened"
     with scenarios {
   // By way of a2 and b2, the ant goes from a1 to b1 just once.
   shots = ["A at a1", "A at b1; turns 5; played A b1 a1; played A a1 b1"]

@@ -181,7 +181,7 @@ test "the SVG of a random playtest shows its snapshots, moves and cuts, and noth
 
 const examples = embed "../examples/"
 
-test "so do the SVGs of the examples, with their rings and chains of captures" {
+test "the SVGs of the examples show their replays, with rings and chains of captures" {
   for (_, bytes) in examples {
     check_picture(replay.infer(record.parse(bytes.utf8_lossy()), Limits {
       turns: 10,
@@ -190,7 +190,7 @@ test "so do the SVGs of the examples, with their rings and chains of captures" {
   }
 }
 
-test "so does a gap whose moves take a second page, and each kind of cut" {
+test "the SVG shows a gap whose moves take a second page, and each kind of cut" {
   row = "board\n {"o-".repeat(9)}o\n"
   sides = ["A", "B"].map(name => "side {name} red\npiece {name} ant of {name}\n step\n").join("")
   shots = ["A........B", ".......A.B", "AA.......B", "A.A......B", "A..A.....B"]
@@ -220,7 +220,7 @@ test "a jump round a ring passes the piece that it takes, and not one inside the
   expect to_frog < to_heron
 }
 
-test "so does a jump along a line of any shape, which stays on the board" {
+test "a jump along a line of any shape passes its piece, and stays on the board" {
   (x, y) = (each(-9, -1, 1, 4, 8, 10, 20), each(-20, -5, -1, 0, 1, 5, 20))
   board = "space a 0 0\nspace b {x} {y}\nspace c 9 0\nline a b c\n"
   shots = "snapshot\n A at a b\nsnapshot\n A at b c"
@@ -242,7 +242,7 @@ test "a guess that follows a certain move's path has a trail of its own" {
   expect not ant.lies_on(bee)
 }
 
-test "so does a step or a jump, whether it goes with the certain move or against it" {
+test "a guessed step or jump has its own trail, whether it goes with a certain one or against it" {
   rows = ["o-o-o-o-o-o-o", "    |   |", "    o   o", "    |   |", "    o-o-o"]
   (rule, posts) = each(("step", ""), ("jump", "b3 d3 f3 c2 e2 d1"))
   (way, from, to) = each(("right", "c3", "g3"), ("left", "g3", "c3"))

@@ -33,7 +33,7 @@ test "a snapshot may say how many turns its gap took" {
     and range.most == most
 }
 
-test "and which moves were played in it, in order" {
+test "a snapshot may say which moves were played in its gap, in order" {
   there = Played { symbol: 'A', from: 3, stops: [0, 2] }
   expect second(
     "snapshot\n played A a1 a2 c2\n A . .\n played A c2 b2\n .\n played A a1 a2 c2"
@@ -79,7 +79,7 @@ test "each mistake is reported with its line" {
   expect second("snapshot\nA..") fails Mistake { line: some(10), .. }
 }
 
-test "a line break of another kind can't hide a line in a comment, a title or a label" {
+test "an unusual line break can't hide a line in a comment, a title or a label" {
   above = each("# House rule:", "title Ants", "snapshot Lunch")
   odd_break = each("\r", "\u{b}", "\u{c}", "\u{85}", "\u{2028}", "\u{2029}")
   expect parse("{base}\nsnapshot\n A at a2\n{above}{odd_break}captures required") fails Mistake {
@@ -88,7 +88,7 @@ test "a line break of another kind can't hide a line in a comment, a title or a 
   }
 }
 
-test "nor is one skipped as a blank line, which would drop a link from a drawing" {
+test "an unusual line break isn't skipped as a blank line, which would drop a link from a drawing" {
   expect parse(base.replace("|", "\u{b}")) fails Mistake { line: some(3), .. }
 }
 
@@ -97,7 +97,7 @@ test "a note of the turn, a piece or the gap isn't lost in a snapshot's label" {
   expect second("snapshot Lunch {note}\n A at a2") fails Mistake { line: some(9), .. }
 }
 
-test "a label may still use those words, or repeat a note" {
+test "a label may use the words of a note, or repeat one of its snapshot's notes" {
   label =
     each("next Amber", "A at a2", "The next day", "The next Amber move", "A at last", "Met at b2")
   expect second("snapshot {label}\n next Amber\n A at a2").label == label
@@ -213,7 +213,7 @@ const every_feature = """
     played B c2 b1 b2
   """
 
-test "so is a record with any one character dropped, doubled, swapped, added or mistyped" {
+test "a record with one character dropped, doubled, swapped, added or mistyped isn't misread" {
   text = every_feature
   expect proofreader.read(text).faults.is_empty()
   for at in 0..text.size - 1 {
@@ -227,7 +227,7 @@ test "so is a record with any one character dropped, doubled, swapped, added or 
   }
 }
 
-test "so is a record with any one word dropped, added or replaced" {
+test "a record with one word dropped, added or replaced isn't misread" {
   words = Set.of(every_feature.words().map(word => "{word}") + [""])
   lines = every_feature.lines()
   for index, line in lines {
@@ -243,7 +243,7 @@ test "so is a record with any one word dropped, added or replaced" {
   }
 }
 
-test "so is a record with any one line dropped, or moved or copied to anywhere" {
+test "a record with one line dropped, or moved or copied to anywhere, isn't misread" {
   lines = every_feature.lines()
   for index, line in lines {
     without = lines[..index] + lines[index + 1..]

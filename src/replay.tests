@@ -34,7 +34,7 @@ fn amber_steps(from: Size, to: Size) -> Gap {
   :explained(Explanation { first: 0, turns: [turn], count: 1, has_unseen_rivals: false })
 }
 
-test "the check rejects a missing gap, a wrong ending, an illegal move and a move out of turn" {
+test "a replay with a missing gap, a wrong ending, an illegal move or one out of turn is rejected" {
   once = walk([(".A..B", none), ("..A.B", none)])
   expect is_faithful(once, [amber_steps(1, 2)])
   expect not is_faithful(once, []) and not is_faithful(once, [amber_steps(1, 0)])

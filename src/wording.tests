@@ -58,7 +58,9 @@ fn check_summaries(shown: [Text], truth: [Text]) {
   }
 }
 
-test "nor do they in a longer record, unless they explain a cut" (seed: u32) {
+test "higher limits change no summary of a long record without warning, unless they explain a cut" (
+  seed: u32,
+) {
   var rng = random.new(seed)
   for _ in 0..10 {
     record = random_stroll(edit rng)
