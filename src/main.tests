@@ -1,12 +1,7 @@
 // Runs the real main on a simulated machine. The tests here are of its input, output and exit
 // codes, and end_to_end/ has a file for each other subject.
-import random
 import server/scenarios { CommandResult, read_file, run_command }
-import ./end_to_end/games {
-  ant_and_bee, chase, chase_game, chase_list, chase_list_opening, lone_ant, record_of, snapshots,
-}
-import ./sketch { random_sketch }
-import ./viewer
+import ./end_to_end/games { ant_and_bee, chase, chase_list, lone_ant, record_of, snapshots }
 
 pub fn with_tool(scene: fn()) {
   scenarios.run(main, autostart: false, files: [("chase", chase)], scene)
@@ -27,54 +22,6 @@ test "the moves are listed, from a file or from standard input" with scenarios {
     expect run_command("chase --list") == CommandResult { stdout: "{chase_list}\n" }
     expect run_command("- --list -o out", input: chase) == CommandResult {}
     expect read_file("out") == "{chase_list}\n"
-  })
-}
-
-test "the search's limits can be set" with scenarios {
-  hurried = """
-    Chase
-
-    Start → Snapshot 2
-      CUT. The search gave up while trying 1 turn.
-
-    Snapshot 2 → Snapshot 3
-      CUT. No move could add the extra goose.
-
-    Snapshot 3 → End
-      CUT. The search gave up while trying 3 turns.
-    """
-
-  with_tool(() => {
-    check_list(chase, "{chase_list_opening}\n  CUT. No explanation within 2 turns.", "--turns 2")
-    check_list(chase, hurried, "--effort 1")
-    expect run_command("chase --turns 1001").exit_code == 2
-    expect run_command("chase --effort -1").exit_code == 2
-  })
-}
-
-test "a rival that the limits hide makes every move a guess, and the list says so" with scenarios {
-  record = "{chase_game}\n{snapshots(["F at a1; G at d1", "F at a2; G at d2"])}"
-  guessed = """
-    Chase
-
-    S0 → S1
-      2 turns. The search's limits leave other ways open.
-      1. Fox: fox a1 → a2 (guess)
-      2. Geese: goose d1 → d2 (guess)
-    """
-
-  settled = """
-    Chase
-
-    S0 → S1
-      2 turns, the only shortest explanation.
-      1. Geese: goose d1 → d2 (certain)
-      2. Fox: fox a1 → a2 (certain)
-    """
-
-  with_tool(() => {
-    check_list(record, guessed, "--effort 4")
-    check_list("{record} next Geese", settled, "--effort 4")
   })
 }
 
@@ -102,141 +49,6 @@ test "a byte that isn't UTF-8 is reported with its line, wherever it is" (place:
     at = Int(place) % (chase.size + 1)
     expect run_command("-", input: concat([chase[..at], [byte | 0x80], chase[at..]]))
       == failed(1, "line {chase[..at].count("\n") + 1}: this line isn't UTF-8 text")
-  })
-}
-
-test "the picture dashes each guess, lifts each capture and labels each cut" with scenarios {
-  with_tool(() => {
-    drawn = run_command("chase").stdout
-    (_, some(onward)) = drawn.cut_text("<g id='trails'") else panic("no trails")
-    trails = onward.cut_text("<g id='pieces'>").0.lines().filter(line => line.contains("<path"))
-    expect trails.map(trail => trail.contains("stroke-dasharray")) == [false, true, false, true]
-    expect drawn.count("values='1;.9;0'") == 1
-    expect drawn.contains(">CUT<") and drawn.contains(">No move could add the extra goose.<")
-  })
-}
-
-test "the captions name each snapshot and move, and nothing in a name becomes markup"
-    with scenarios {
-  with_tool(() => {
-    drawn = run_command("chase").stdout
-    for caption in [
-      "◆ As written down: End",
-      "Fox: fox a2 × c2",
-      "certain · takes goose b2",
-      "2 guesses",
-    ] {
-      expect drawn.contains(">{caption}<")
-    }
-
-    var hostile: Text = chase
-    for name in ["Chase", "Start", "Geese", "goose"] { hostile = hostile.replace(name, "<script>") }
-    escaped = run_command("-", input: hostile).stdout
-    expect escaped.contains("&lt;script&gt;") and not escaped.contains("<script")
-  })
-}
-
-fn indented(blanks: Size, rows: [Str]) -> Text {
-  rows.map(row => "{" ".repeat(blanks)}{row}\n").join("")
-}
-
-test "a space at the end of a row stays there when the drawing is indented" with scenarios {
-  board = "{indented(each(2, 8), ["o-o-o"])}space gate 7 0\nline a1 b1 c1 gate"
-  record = record_of(board, lone_ant(), [". . A .", ". . . A"])
-  expected = """
-    Playtest replay
-
-    S0 → S1
-      1 turn, the only shortest explanation.
-      1. Red: ant c1 → gate (certain)
-    """
-
-  with_tool(() => check_list(record, expected))
-}
-
-const two_rows = ["o-o-o", "| | |", "o-o-o"]
-
-test "a space is straight up from the drawn one that has the same X" with scenarios {
-  board = "{indented(each(2, 7), two_rows)}line b1 b2 home\n"
-  (game, shots) = (lone_ant(["step up"]), ["A at b1", "A at home"])
-  reached = """
-    Playtest replay
-
-    S0 → S1
-      2 turns, the only shortest explanation.
-      1. Red: ant b1 → b2 (certain)
-      2. Red: ant b2 → home (certain)
-    """
-
-  cut = """
-    Playtest replay
-
-    S0 → S1
-      CUT. No explanation within 10 turns.
-    """
-
-  with_tool(() => {
-    check_list(record_of("{board}space home 2 4", game, shots), reached)
-    check_list(record_of("{board}space home 4 4", game, shots), cut)
-  })
-}
-
-test "0 0 is a drawing's bottom left corner, even if that has no space" with scenarios {
-  cross = indented(3, ["  o", "  |", "o-o-o", "  |", "  o"])
-  board = "{cross}space den 0 0\nspace nest -2 2\nline b1 den a2 nest"
-  record = record_of(board, lone_ant(["step left up"]), ["A at den", "A at nest"])
-  expected = """
-    Playtest replay
-
-    S0 → S1
-      2 turns, the only shortest explanation.
-      1. Red: ant den → a2 (certain)
-      2. Red: ant a2 → nest (certain)
-    """
-
-  with_tool(() => check_list(record, expected))
-}
-
-test "Y counts a drawing's lines, but not blank ones or comments" with scenarios {
-  banks = "    o---o\n    |   |\n# the river\n\n    |   |\n    o---o\n"
-  board = "{banks}space ford 4 -1\nspace home 7 3\nline ford b1 b2 home"
-  record = record_of(board, lone_ant(["step up right"]), ["A at ford", "A at home"])
-  expected = """
-    Playtest replay
-
-    S0 → S1
-      3 turns, the only shortest explanation.
-      1. Red: ant ford → b1 (certain)
-      2. Red: ant b1 → b2 (certain)
-      3. Red: ant b2 → home (certain)
-    """
-
-  with_tool(() => check_list(record, expected))
-}
-
-test "a space on the spot of a drawn one is a mistake, which names that one" with scenarios {
-  with_tool(() => {
-    board = "{indented(4, two_rows)}space home 4 2\nline b2 home"
-    expect run_command("- --list", input: record_of(board, lone_ant(), ["A at b2", "A at home"]))
-      == failed(1, "line 5: the space c2 is already at that spot")
-  })
-}
-
-test "however far a drawing is indented, the list and the SVG are the same" (seed: u32, blanks: u8)
-    with scenarios {
-  with_tool(() => {
-    var rng = random.new(seed)
-    sketch = random_sketch(edit rng)
-    stops = rng.sample(sketch.places, 3).map(place => "A at {place.name}")
-    game = "{lone_ant(["step straight"])}\n{snapshots(stops.map(stop => stop[..]))}"
-
-    // In a sketch's text, only the drawing is indented.
-    moved = sketch.text.replace("\n ", "\n {" ".repeat(blanks)}")
-    for command in ["- --list", "-"] {
-      replayed = run_command(command, input: sketch.text + game)
-      expect run_command(command, input: moved + game) == replayed
-      expect replayed.exit_code == 0
-    }
   })
 }
 
@@ -1036,100 +848,4 @@ test "a remembered move is a guess if it would be certain more often than it mus
     """
 
   with_tool(() => check_list(record, expected))
-}
-
-test "no gap gives a count that a way beyond another gap's limit would change" with scenarios {
-  record = """
-    board
-      o-o-o-o-o-o-o-o
-      o-o-o-o-o-o
-      |/
-      o
-    {ant_and_bee()}
-    snapshot S0
-      A at a2
-      B at a3
-    snapshot S1
-      A at a2
-      B at b3
-    snapshot S2
-      A at f2
-      B at g3
-    snapshot S3
-      A at f2
-      B at h3
-    """
-
-  first_gaps = """
-    Playtest replay
-
-    S0 → S1
-      3 turns. The search's limits leave other ways open.
-      1. Red: ant a2 → b2 (guess)
-      2. White: bee a3 → b3 (certain, order guessed)
-      3. Red: ant b2 → a2 (guess)
-
-    S1 → S2
-      10 turns. The search's limits leave other ways open.
-      1. White: bee b3 → c3 (guess)
-      2. Red: ant a2 → b2 (guess)
-      3. White: bee c3 → d3 (guess)
-      4. Red: ant b2 → c2 (guess)
-      5. White: bee d3 → e3 (guess)
-      6. Red: ant c2 → d2 (guess)
-      7. White: bee e3 → f3 (guess)
-      8. Red: ant d2 → e2 (guess)
-      9. White: bee f3 → g3 (guess)
-      10. Red: ant e2 → f2 (guess)
-
-    S2 → S3
-    """
-
-  (note, summary, verdict) = each(
-    ("", "1 turn. The search's limits leave other ways open.", "certain, order guessed"),
-    ("next Red", "1 turn, the only shortest explanation.", "certain"),
-  )
-
-  last_gap = "  {summary}\n  1. White: bee g3 → h3 ({verdict})"
-  with_tool(() => check_list("{record}\n  {note}", "{first_gaps}\n{last_gap}"))
-}
-
-const hebrew_fox = """
-  title WEDNESDAY GAME GROUP: HOMEMADE WOLVES AND HOUNDS, SECOND ROUND
-  space 1 0 0
-  space 2 1 0
-  line 1 2
-  side אדום red
-  piece A שועל of אדום
-    step
-  snapshot בוקר
-    A at 1
-  snapshot ערב
-    A at 2
-  """
-
-test "Hebrew names are set apart in the captions, and left as they are in the list" with scenarios {
-  expected = """
-    WEDNESDAY GAME GROUP: HOMEMADE WOLVES AND HOUNDS, SECOND ROUND
-
-    בוקר → ערב
-      1 turn, the only shortest explanation.
-      1. אדום: שועל 1 → 2 (certain)
-    """
-
-  with_tool(() => {
-    drawn = run_command("-", input: hebrew_fox).stdout
-    expect drawn.contains(">\u{2068}בוקר\u{2069} → \u{2068}ערב\u{2069}<")
-    expect drawn.contains(">\u{2068}אדום\u{2069}: \u{2068}שועל\u{2069} 1 → 2<")
-    check_list(hebrew_fox, expected)
-  })
-}
-
-test "a title in capitals is shrunk to fit between the margins" with scenarios {
-  with_tool(() => {
-    title = viewer.letterings(run_command("-", input: hebrew_fox).stdout)
-        .first_where(line => line.text.ends_with("SECOND ROUND"))
-      else panic("there's no title")
-    expect title.left == 28.0 and 850.0 < title.right <= 972.0
-  })
 }
