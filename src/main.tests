@@ -1,7 +1,7 @@
 // Runs the real main on a simulated machine. The tests here are of its input, output and exit
 // codes, and end_to_end/ has a file for each other subject.
-import server/scenarios { CommandResult, read_file, run_command }
-import ./end_to_end/games { chase, chase_list }
+import server/scenarios { CommandResult, read_file, run_command, write_file }
+import ./end_to_end/games { chase, chase_list, lone_ant, one_step, record_of }
 
 pub fn with_tool(scene: fn()) {
   scenarios.run(main, autostart: false, files: [("chase", chase)], scene)
@@ -33,6 +33,30 @@ test "each failure has its message and its exit code" with scenarios {
     expect run_command("chase -o chase") == failed(2, "the output would overwrite the record")
     expect read_file("chase") == chase
     expect run_command("chase -o no/out").exit_code == 3
+  })
+}
+
+test "a wrong option is named, with the values that it can have" with scenarios {
+  with_tool(() => {
+    write_file("r.txt", one_step)
+    expect run_command("r.txt --list --turns 1001")
+      == failed(2, "--turns must be 0 to 1000 (see --help)")
+  })
+}
+
+test "an output that can't be written is named" with scenarios {
+  with_tool(() => {
+    write_file("r.txt", one_step)
+    expect run_command("r.txt -o missing/out.svg")
+      == failed(3, "\"missing/out.svg\": no such file or folder")
+  })
+}
+
+test "a note that ends up in a label is reported with its line" with scenarios {
+  record = record_of("  o-o-o", lone_ant(), ["A at a1"]) + "snapshot Lunch next Red\n  A at b1\n"
+  with_tool(() => {
+    expect run_command("- --list", input: record)
+      == failed(1, "line 8: put next Red on a line below, or reword the label")
   })
 }
 

@@ -71,3 +71,5 @@ pub fn snapshots(shots: [Str]) -> Text {
 pub fn record_of(board: Str, game: Str, shots: [Str]) -> Text {
   "board\n{board}\n{game}\n{snapshots(shots)}"
 }
+
+pub const one_step = record_of("  o-o-o", lone_ant(), ["A at a1", "A at b1"])

@@ -1,7 +1,7 @@
 // What --turns and --effort do to the list.
 import server/scenarios { run_command }
 import ../main { check_list, with_tool }
-import ./games { ant_and_bee, chase, chase_game, chase_list_opening, snapshots }
+import ./games { ant_and_bee, chase, chase_game, chase_list_opening, one_step, snapshots }
 
 test "the search's limits can be set" with scenarios {
   hurried = """
@@ -23,6 +23,17 @@ test "the search's limits can be set" with scenarios {
     expect run_command("chase --turns 1001").exit_code == 2
     expect run_command("chase --effort -1").exit_code == 2
   })
+}
+
+test "with no effort, the search gives up on a single step" with scenarios {
+  expected = """
+    Playtest replay
+
+    S0 → S1
+      CUT. The search gave up while trying 1 turn.
+    """
+
+  with_tool(() => check_list(one_step, expected, "--effort 0"))
 }
 
 test "a rival that the limits hide makes every move a guess, and the list says so" with scenarios {

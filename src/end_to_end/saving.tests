@@ -3,7 +3,7 @@ import file_details
 import random
 import server/scenarios { CommandResult, read_file, read_file_bytes, run_command, write_file }
 import ../main { check_list, failed, with_tool }
-import ./games { chase, chase_list, lone_ant, record_of }
+import ./games { chase, chase_list, one_step }
 
 test "a record from standard input isn't overwritten" with scenarios {
   with_tool(() => {
@@ -12,8 +12,6 @@ test "a record from standard input isn't overwritten" with scenarios {
     expect read_file("chase") == chase
   })
 }
-
-const one_step = record_of("  o-o-o", lone_ant(), ["A at a1", "A at b1"])
 
 test "a record that was changed on its way in isn't overwritten" with scenarios {
   expected = """
