@@ -190,57 +190,44 @@ pub fn World.random_position(self, edit rng: Rng) -> Position {
   position
 }
 
-// Plays up to this many random turns, and stops early if a side is stuck.
+// Plays up to this many random turns, and returns their moves. It stops early if a side is stuck.
 pub fn World.wander(
   self,
   edit rng: Rng,
   edit position: Position,
   edit side: SideIndex,
   turns: Size,
-) {
+) -> List<Move> {
+  var moves = List<Move>()
   for _ in 0..turns {
-    turn = rng.choice(@turns(position, side)) else return
+    turn = rng.choice(@turns(position, side)) else break
+    moves.push(turn.move)
     position = turn.position
     side = (side + 1) % @game.sides.size
   }
+
+  moves
 }
 
-// Plays a random game, and notes it down now and then. Some snapshots are from another game.
-pub fn World.playtest(self, edit rng: Rng) -> Record {
-  var snapshots = List<Snapshot>(), position = @random_position(edit rng), side: SideIndex = 0
+// Plays a random game, and writes the board down now and then. Some snapshots are from another
+// game, and some of the gaps' notes are wrong.
+pub fn World.playtest(self, edit rng: Rng, has_notes: Bool) -> Record {
+  var position = @random_position(edit rng), side: SideIndex = 0
+  var snapshots = List<Snapshot>(), notes = Notes {}
   for _ in 0..rng.between(2, 4) {
-    snapshots.push(Snapshot {
-      label: "",
-      position,
-      next: if rng.chance(0.3) { side } else { none },
-    })
-
-    @wander(edit rng, edit position, edit side, rng.below(5))
+    next: SideIndex? = if rng.chance(0.3) { side } else { none }
+    snapshots.push(Snapshot { label: "", position, next, notes })
+    moves = @wander(edit rng, edit position, edit side, rng.below(5))
+    if has_notes { notes = random_notes(edit rng, moves) }
     if rng.chance(0.1) { position = @random_position(edit rng) }
   }
 
   Record { title: "", game: @game, snapshots }
 }
 
-// Plays a random game, and notes down what's remembered of each gap too. Some of that is wrong.
-pub fn World.remembered_playtest(self, edit rng: Rng) -> Record {
-  var position = @random_position(edit rng), side: SideIndex = 0
-  var snapshots = List<Snapshot>(), notes = Notes {}
-  for _ in 0..rng.between(2, 4) {
-    next: SideIndex? = if rng.chance(0.3) { side } else { none }
-    snapshots.push(Snapshot { label: "", position, next, notes })
-    var moves = List<Move>()
-    for _ in 0..rng.below(5) {
-      turn = rng.choice(@turns(position, side)) else break
-      moves.push(turn.move)
-      position = turn.position
-      side = (side + 1) % @game.sides.size
-    }
-
-    notes = random_notes(edit rng, moves)
-  }
-
-  Record { title: "", game: @game, snapshots }
+// A test that calls this runs without notes, and again with them.
+pub fn World.each_playtest(self, edit rng: Rng) -> Record {
+  @playtest(edit rng, has_notes: each(false, true))
 }
 
 fn random_notes(edit rng: Rng, moves: [Move]) -> Notes {

@@ -169,12 +169,7 @@ test "the SVG of a random playtest shows its snapshots, moves and cuts, and noth
 ) {
   var rng = random.new(seed)
   world = model.random_world(edit rng)
-  var playtest = if each(false, true) {
-    world.remembered_playtest(edit rng)
-  } else {
-    world.playtest(edit rng)
-  }
-
+  var playtest = world.each_playtest(edit rng)
   for index, edit snapshot in playtest.snapshots { snapshot.label = "Shot {index}" }
   check_picture(replay.infer(playtest, Limits { turns: 4, effort: 100_000 }))
 }

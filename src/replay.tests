@@ -82,11 +82,6 @@ fn only_shortest(stories: [Story]) -> List<Story> {
   stories.filter(story => story.turns == fewest)
 }
 
-// A test that calls this runs without notes, and again with them.
-fn each_playtest(world: World, edit rng: random.Rng) -> Record {
-  if each(false, true) { world.remembered_playtest(edit rng) } else { world.playtest(edit rng) }
-}
-
 // Calls `check` with the snapshots and explanations of each stretch between cuts.
 fn each_stretch(replay: Replay, check: fn([Snapshot], [Explanation])) {
   var from = 0
@@ -102,7 +97,7 @@ test "a replay is a shortest story, judged as the model would, and is cut only w
 ) {
   var rng = random.new(seed)
   world = model.random_world(edit rng)
-  replay = infer(each_playtest(world, edit rng), Limits { ..roomy, turns: 3 })
+  replay = infer(world.each_playtest(edit rng), Limits { ..roomy, turns: 3 })
   var from = 0
   each_stretch(replay, (snapshots, explanations) => {
     stories = shortest_stories(world, snapshots, 3)
@@ -132,7 +127,7 @@ test "a certain move is in every shortest story, even those beyond the search's 
     effort: if rng.chance(0.3) { rng.below(80) } else { 100_000 },
   }
 
-  each_stretch(infer(each_playtest(world, edit rng), limits), (snapshots, explanations) => {
+  each_stretch(infer(world.each_playtest(edit rng), limits), (snapshots, explanations) => {
     stories = shortest_stories(world, snapshots, 4)
     for gap, explanation in explanations {
       for at, turn in explanation.turns {
@@ -150,7 +145,7 @@ test "a certain move is in every shortest story, even those beyond the search's 
 test "with one gap, every move that the shortest stories share is marked certain" (seed: u32) {
   var rng = random.new(seed)
   world = model.random_world(edit rng)
-  var record = each_playtest(world, edit rng)
+  var record = world.each_playtest(edit rng)
   record.snapshots.truncate(2)
   [:explained(explanation)] = infer(record, Limits { ..roomy, turns: 4 }).gaps else return
   ways = shortest_stories(world, record.snapshots, 4).map(story => story.gaps[0])
@@ -165,7 +160,7 @@ test "a cut's label gives the true reason" (seed: u32) {
   var rng = random.new(seed)
   world = model.random_world(edit rng)
   limits = Limits { turns: rng.between(1, 3), effort: if rng.chance(0.3) { 10 } else { 100_000 } }
-  replay = infer(each_playtest(world, edit rng), limits)
+  replay = infer(world.each_playtest(edit rng), limits)
   for index, gap in replay.gaps {
     :cut(cut) = gap else continue
     pair = replay.record.snapshots[index..index + 2]
@@ -192,7 +187,7 @@ test "a cut's label gives the true reason" (seed: u32) {
 
 test "each remembered move is marked at the earliest turn that it can be" (seed: u32) {
   var rng = random.new(seed)
-  record = model.random_world(edit rng).remembered_playtest(edit rng)
+  record = model.random_world(edit rng).playtest(edit rng, has_notes: true)
   for index, gap in infer(record, roomy).gaps {
     :explained(Explanation { turns, .. }) = gap else continue
     marked = List.filled_by(turns.size, at => Int(at)).filter(at => turns[at].is_remembered)
@@ -204,7 +199,7 @@ test "each remembered move is marked at the earliest turn that it can be" (seed:
 test "a remembered move is certain, unless its path or its copies leave it in doubt" (seed: u32) {
   var rng = random.new(seed)
   world = model.random_world(edit rng)
-  record = world.remembered_playtest(edit rng)
+  record = world.playtest(edit rng, has_notes: true)
   for index, gap in infer(record, Limits { ..roomy, turns: each(1..=4) }).gaps {
     :explained(Explanation { turns, .. }) = gap else continue
     lost = world.game.pieces.filter(piece => {

@@ -37,7 +37,7 @@ test "each link is the shortest, with every explanation, however soon the effort
     world = model.random_world(edit rng)
     before = world.random_position(edit rng)
     var after = copy before, side: SideIndex = 0
-    world.wander(edit rng, edit after, edit side, rng.below(6))
+    _ = world.wander(edit rng, edit after, edit side, rng.below(6))
     effort = if rng.chance(0.3) { rng.below(60) } else { 1_000_000 }
     found = search(world.game, shot(before), shot(after), Limits { turns: 4, effort })
     sides = world.game.sides.size

@@ -19,7 +19,8 @@ fn still_frame(film: Storyboard, spaces: Size, time: Int) -> Position {
 test "the pieces stand exactly as in each snapshot, and as each move leaves them" (seed: u32) {
   var rng = random.new(seed)
   world = model.random_world(edit rng)
-  inferred = replay.infer(world.playtest(edit rng), Limits { turns: 4, effort: 100_000 })
+  inferred =
+    replay.infer(world.playtest(edit rng, has_notes: false), Limits { turns: 4, effort: 100_000 })
   film = Storyboard(inferred)
   for index, snapshot in inferred.record.snapshots {
     spaces = snapshot.position.size

@@ -30,6 +30,6 @@ test "a survey leads to the same choices, routes and cuts as searching every gap
 
   world = model.random_world(edit rng)
   limits = Limits { turns: rng.between(1, 6), effort: each(200, 100_000) }
-  check_against_full_search(world.playtest(edit rng), limits)
-  check_against_full_search(world.remembered_playtest(edit rng), limits)
+  check_against_full_search(world.playtest(edit rng, has_notes: false), limits)
+  check_against_full_search(world.playtest(edit rng, has_notes: true), limits)
 }
