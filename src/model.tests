@@ -78,6 +78,18 @@ pub fn World.turns(self, position: [u8], side: SideIndex) -> List<Turn> {
   if @game.must_capture and captures.size > 0 { captures } else { turns }
 }
 
+// Returns every piece's moves in a game where anything goes. Many of them are nearly legal.
+pub fn World.lawless_moves(self, position: [u8]) -> List<Move> {
+  var lawless = copy self
+  lawless.game.must_capture = false
+  for edit piece in lawless.game.pieces {
+    piece.side = 0
+    piece.rules = Manner.all.map(manner => Rule { manner, whom: :anyone, chains: manner.jumps })
+  }
+
+  lawless.turns(position, 0).map(turn => turn.move)
+}
+
 // Tries every sequence of exactly this many turns.
 pub fn World.explanations(
   self,

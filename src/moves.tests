@@ -1,5 +1,5 @@
 import random
-import ./game { Manner, Whom, play }
+import ./game { Whom, play }
 import ./model
 import ./samples { duel, grid, notation }
 
@@ -105,17 +105,10 @@ test "the moves that fit a note match the model's, even if it's a note of an ill
   var rng = random.new(seed)
   world = model.random_world(edit rng)
   position = world.random_position(edit rng)
-  var lax = copy world
-  lax.game.must_capture = false
-  for edit piece in lax.game.pieces {
-    piece.rules = Manner.all.map(manner => Rule { manner, whom: :anyone, chains: manner.jumps })
-  }
-
-  sides = List.filled_by(world.game.sides.size, side => SideIndex(side))
   for board in [position, world.random_position(edit rng)] {
-    for noted in sides.flat_map(side => lax.turns(board, side)) {
-      played = model.note_of(noted.move)
-      for side in sides {
+    for noted in world.lawless_moves(board) {
+      played = model.note_of(noted)
+      for side in 0..world.game.sides.size {
         expected = world.turns(position, side).filter(turn => model.note_of(turn.move) == played)
         moves = fitting(world.game, position, side, played)
         expect moves.size == expected.size and expected.all(turn => moves.has(turn.move))
