@@ -1,31 +1,20 @@
 import random
-import ./game { Hop, Rule }
+import ./game { Hop }
 import ./model { World }
-import ./samples { duel, grid }
-
-const roomy = Limits { turns: 6, effort: 1_000_000 }
-
-// Each snapshot is a row of five spaces, and may say whose turn it is.
-fn walk(shots: [(Str, SideIndex?)]) -> Record {
-  Record {
-    title: "",
-    game: duel(grid(5, 1), [Rule { manner: :step }]),
-    snapshots: shots.map(((row, next)) => Snapshot { label: "", position: row.bytes, next }),
-  }
-}
+import ./samples { up_to, walk }
 
 test "each kind of cut says why" {
-  expect infer(walk([("A...B", none), ("AA..B", none)]), roomy).gaps == [:cut(:piece_appears('A'))]
-  far = walk([("AB...", none), ("...AB", none)])
-  expect infer(far, Limits { ..roomy, turns: 5 }).gaps == [:cut(:too_far(5))]
-  expect infer(far, Limits { ..roomy, effort: 2 }).gaps == [:cut(:gave_up(6))]
-  expect infer(far, roomy).gaps is [:explained(_)]
-  twice = walk([("A...B", 0), (".A..B", none), ("..A.B", none)])
-  expect infer(twice, Limits { ..roomy, turns: 2 }).gaps is [:explained(_), :cut(:out_of_turn)]
+  expect infer(walk(["A...B", "AA..B"]), up_to(6)).gaps == [:cut(:piece_appears('A'))]
+  far = walk(["AB...", "...AB"])
+  expect infer(far, up_to(5)).gaps == [:cut(:too_far(5))]
+  expect infer(far, Limits { turns: 6, effort: 2 }).gaps == [:cut(:gave_up(6))]
+  expect infer(far, up_to(6)).gaps is [:explained(_)]
+  twice = walk(["A...B", ".A..B", "..A.B"], next: [0, none, none])
+  expect infer(twice, up_to(2)).gaps is [:explained(_), :cut(:out_of_turn)]
 }
 
 test "the same snapshot twice takes no turns" {
-  expect infer(walk([("A...B", none), ("A...B", none)]), roomy).gaps
+  expect infer(walk(["A...B", "A...B"]), up_to(6)).gaps
     is [:explained(Explanation { turns: [], .. })]
 }
 
@@ -35,13 +24,13 @@ fn amber_steps(from: Size, to: Size) -> Gap {
 }
 
 test "a replay with a missing gap, a wrong ending, an illegal move or one out of turn is rejected" {
-  once = walk([(".A..B", none), ("..A.B", none)])
+  once = walk([".A..B", "..A.B"])
   expect is_faithful(once, [amber_steps(1, 2)])
   expect not is_faithful(once, []) and not is_faithful(once, [amber_steps(1, 0)])
-  expect not is_faithful(walk([("A...B", none), ("..A.B", none)]), [amber_steps(0, 2)])
-  expect not is_faithful(walk([(".A..B", 1), ("..A.B", none)]), [amber_steps(1, 2)])
-  expect not is_faithful(walk([(".A..B", none), ("..A.B", 0)]), [amber_steps(1, 2)])
-  twice = walk([("A...B", none), (".A..B", none), ("..A.B", none)])
+  expect not is_faithful(walk(["A...B", "..A.B"]), [amber_steps(0, 2)])
+  expect not is_faithful(walk([".A..B", "..A.B"], next: [1, none]), [amber_steps(1, 2)])
+  expect not is_faithful(walk([".A..B", "..A.B"], next: [none, 0]), [amber_steps(1, 2)])
+  twice = walk(["A...B", ".A..B", "..A.B"])
   expect not is_faithful(twice, [amber_steps(0, 1), amber_steps(1, 2)])
 }
 
@@ -97,7 +86,7 @@ test "a replay is a shortest story, judged as the model would, and is cut only w
 ) {
   var rng = random.new(seed)
   world = model.random_world(edit rng)
-  replay = infer(world.each_playtest(edit rng), Limits { ..roomy, turns: 3 })
+  replay = infer(world.each_playtest(edit rng), up_to(3))
   var from = 0
   each_stretch(replay, (snapshots, explanations) => {
     stories = shortest_stories(world, snapshots, 3)
@@ -147,7 +136,7 @@ test "with one gap, every move that the shortest stories share is marked certain
   world = model.random_world(edit rng)
   var record = world.each_playtest(edit rng)
   record.snapshots.truncate(2)
-  [:explained(explanation)] = infer(record, Limits { ..roomy, turns: 4 }).gaps else return
+  [:explained(explanation)] = infer(record, up_to(4)).gaps else return
   ways = shortest_stories(world, record.snapshots, 4).map(story => story.gaps[0])
   for at, turn in explanation.turns {
     expect (turn.certainty == :certain) == ways.all(way => way[at] == turn.move)
@@ -188,7 +177,7 @@ test "a cut's label gives the true reason" (seed: u32) {
 test "each remembered move is marked at the earliest turn that it can be" (seed: u32) {
   var rng = random.new(seed)
   record = model.random_world(edit rng).playtest(edit rng, has_notes: true)
-  for index, gap in infer(record, roomy).gaps {
+  for index, gap in infer(record, up_to(6)).gaps {
     :explained(Explanation { turns, .. }) = gap else continue
     marked = List.filled_by(turns.size, at => Int(at)).filter(at => turns[at].is_remembered)
     played = record.snapshots[index + 1].notes.played
@@ -200,7 +189,7 @@ test "a remembered move is certain, unless its path or its copies leave it in do
   var rng = random.new(seed)
   world = model.random_world(edit rng)
   record = world.playtest(edit rng, has_notes: true)
-  for index, gap in infer(record, Limits { ..roomy, turns: each(1..=4) }).gaps {
+  for index, gap in infer(record, up_to(each(1..=4))).gaps {
     :explained(Explanation { turns, .. }) = gap else continue
     lost = world.game.pieces.filter(piece => {
       counts = record.snapshots[index..index + 2].map(

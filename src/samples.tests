@@ -3,6 +3,12 @@ import random
 import ./board { Board, Coordinate, Place, Space }
 import ./game { Game, Move, Piece, Rule, Side, SideIndex }
 import ./record { Record, Snapshot }
+import ./search { Limits, TurnLimit }
+
+// More turns and effort than a small game needs.
+pub const roomy = Limits { turns: 30, effort: 1_000_000 }
+
+pub fn up_to(turns: TurnLimit) -> Limits { Limits { ..roomy, turns } }
 
 // The spaces are numbered in reading order, so a position can be written as "A.B" + "...".
 pub fn grid(width: Size, height: Size) -> Board {
@@ -49,6 +55,14 @@ pub fn notation(game: Game, move: Move) -> Text {
   }
 
   text
+}
+
+// Each snapshot is one row of spaces, along which the pieces step. `next` says whose turn it is at
+// each snapshot, as far as it goes.
+pub fn walk(rows: [Str], next: [SideIndex?] = []) -> Record {
+  var snapshots = rows.map(row => Snapshot { label: "", position: row.bytes })
+  for at, side in next { snapshots[at].next = side }
+  Record { title: "", game: duel(grid(rows[0].size, 1), [Rule { manner: :step }]), snapshots }
 }
 
 // Two or three sides each have a piece, which strolls along a row of its own. So a gap can often be

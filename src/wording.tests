@@ -1,17 +1,6 @@
 import random
-import ./game { Rule }
-import ./record { Snapshot }
-import ./samples { duel, grid, random_stroll }
+import ./samples { random_stroll, roomy, up_to, walk }
 import ./search { Limits, TurnLimit }
-
-// Each snapshot is one row of spaces, along which the pieces step.
-fn walk(rows: [Text]) -> Record {
-  Record {
-    title: "",
-    game: duel(grid(rows[0].size, 1), [Rule { manner: :step }]),
-    snapshots: rows.map(row => Snapshot { label: "", position: row.bytes }),
-  }
-}
 
 // Returns the line that sums up each gap.
 fn summaries(record: Record, limits: Limits) -> List<Text> {
@@ -19,24 +8,32 @@ fn summaries(record: Record, limits: Limits) -> List<Text> {
   paragraphs.split_text("\n\n").list()[1..].map(gap => "{gap.lines()[1].trim()}")
 }
 
-const roomy = Limits { turns: 30, effort: 100_000 }
-
 test "an explanation isn't the only one if a rival beyond another gap's limit would replace it" {
   record = walk(["A.B...", "A....B", "A...B."])
   expect summaries(record, roomy)[1] == "1 turn, one of 2 shortest explanations."
-  expect summaries(record, Limits { ..roomy, turns: 5 })[1]
-    == "3 turns. The search's limits leave other ways open."
+  expect summaries(record, up_to(5))[1] == "3 turns. The search's limits leave other ways open."
 }
 
 test "a gap with no moves also says if the limits leave other ways open" {
-  var record = walk([".AB...", ".AB...", "..AB..", "...AB."])
-  record.snapshots[0].next = 0
+  record = walk([".AB...", ".AB...", "..AB..", "...AB."], next: [0])
   expect summaries(record, roomy)[0] == "The board didn't change."
-  expect summaries(record, Limits { ..roomy, turns: 6 })[0]
-    == "0 turns. The search's limits leave other ways open."
+  expect summaries(record, up_to(6))[0] == "0 turns. The search's limits leave other ways open."
 }
 
-test "higher limits change no summary of an uncut replay, unless it says that they might" {
+// Unless the higher limits explain a cut, they change only the summaries that warned of it.
+fn check_against_higher(lower: [Text], higher: [Text]) {
+  for gap, line in lower {
+    if line.starts_with("CUT") and not higher[gap].starts_with("CUT") { return }
+  }
+
+  for gap, line in lower {
+    if not line.starts_with("CUT") and not line.ends_with("leave other ways open.") {
+      expect line == higher[gap]
+    }
+  }
+}
+
+test "higher limits change no summary of a tiny game without warning, unless they explain a cut" {
   rows = ["AB...", "A.B..", "A..B.", "A...B", ".AB..", ".A.B.", ".A..B", "..AB.", "..A.B", "...AB"]
   for middle in rows {
     for ends in 0..rows.size * rows.size {
@@ -44,17 +41,10 @@ test "higher limits change no summary of an uncut replay, unless it says that th
       truth = summaries(record, roomy)
       expect truth.all(line => not line.contains("limits"))
       for limit in 1..=6 {
-        check_summaries(summaries(record, Limits { ..roomy, turns: limit }), truth)
-        check_summaries(summaries(record, Limits { ..roomy, effort: 10 * limit }), truth)
+        check_against_higher(summaries(record, up_to(limit)), truth)
+        check_against_higher(summaries(record, Limits { ..roomy, effort: 10 * limit }), truth)
       }
     }
-  }
-}
-
-fn check_summaries(shown: [Text], truth: [Text]) {
-  if shown.any(line => line.starts_with("CUT")) { return }
-  for gap, line in shown {
-    if not line.ends_with("leave other ways open.") { expect line == truth[gap] }
   }
 }
 
@@ -65,7 +55,7 @@ test "higher limits change no summary of a long record without warning, unless t
   for _ in 0..10 {
     record = random_stroll(edit rng)
     ladders = [
-      List.filled_by(12, turns => Limits { ..roomy, turns: TurnLimit(turns) }),
+      List.filled_by(12, turns => up_to(TurnLimit(turns))),
       List.filled_by(12, step => Limits { ..roomy, effort: 20 * step }),
     ]
 
@@ -74,18 +64,6 @@ test "higher limits change no summary of a long record without warning, unless t
       for at, lower in runs {
         for higher in runs[at + 1..] { check_against_higher(lower, higher) }
       }
-    }
-  }
-}
-
-fn check_against_higher(lower: [Text], higher: [Text]) {
-  for gap, line in lower {
-    if line.starts_with("CUT") and not higher[gap].starts_with("CUT") { return }
-  }
-
-  for gap, line in lower {
-    if not line.starts_with("CUT") and not line.ends_with("leave other ways open.") {
-      expect line == higher[gap]
     }
   }
 }
