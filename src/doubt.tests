@@ -1,27 +1,5 @@
 import random
-
-// As in a search, links that take no turns share their start, and any other has its own.
-fn found(first: SideIndex, turns: Size, sides: Size) -> Link {
-  start = if turns == 0 { 0 } else { 1 + first + sides * turns }
-  Link { first, next: (first + turns) % sides, turns, start }
-}
-
-fn random_gaps(edit rng: random.Rng, sides: Size) -> List<List<Link>> {
-  var gaps = List.filled_by(rng.between(2, 6), _ => {
-    links = List.filled_by(sides * sides, pair => {
-      found(pair / sides, pair % sides + sides * rng.below(2), sides)
-    })
-
-    links.filter(_ => rng.chance(0.85))
-  })
-
-  for _ in 0..3 {
-    edit links = gaps[rng.below(gaps.size)]
-    if not links.is_empty() { links[rng.below(links.size)].start = none }
-  }
-
-  gaps
-}
+import ./sample_links { found, random_gaps, unfound }
 
 // Returns each way that the links might turn out, if the search went further.
 fn outcomes(gaps: [List<Link>], sides: Size) -> List<List<List<Link>>> {
@@ -49,8 +27,8 @@ fn summary(choice: Choice) -> (Size, Set<Size>) {
 
 test "a gap is open if its summary could change, and isn't if that plainly can't" (seed: u32) {
   var rng = random.new(seed)
-  sides = each(2, 3)
-  gaps = random_gaps(edit rng, sides)
+  (sides, count) = (each(2, 3), rng.between(2, 6))
+  gaps = random_gaps(edit rng, sides, count, rounds: 2, most_unfound: 3)
   choices = turn_order.settle(gaps, sides)
   are_open = open_gaps(choices, sides)
   var from = 0
@@ -75,12 +53,11 @@ test "a gap is open if its summary could change, and isn't if that plainly can't
 }
 
 test "a count stands if a hidden way would shorten all the ways that it counts alike" {
-  hidden = Link { ..found(0, 1, 2), start: none }
-  (either, back) = ([found(0, 2, 2), found(1, 2, 2)], [found(0, 2, 2), found(1, 1, 2)])
+  (either, back) = ([found(0, 2), found(1, 2)], [found(0, 2), found(1, 1)])
   gaps: List<List<Link>> = [
-    [found(0, 2, 2), hidden],
-    [found(0, 4, 2), found(1, 1, 2)],
-    [found(0, 2, 2), found(0, 3, 2)],
+    [found(0, 2), unfound(0, 1)],
+    [found(0, 4), found(1, 1)],
+    [found(0, 2), found(0, 3)],
     either,
     back,
   ]
