@@ -185,11 +185,8 @@ test "each remembered move is marked at the earliest turn that it can be" (seed:
   }
 }
 
-test "a remembered move is certain, unless its path or its copies leave it in doubt" (seed: u32) {
-  var rng = random.new(seed)
-  world = model.random_world(edit rng)
-  record = world.playtest(edit rng, has_notes: true)
-  for index, gap in infer(record, up_to(each(1..=4))).gaps {
+fn check_remembered_guesses(world: World, record: Record, limits: Limits) {
+  for index, gap in infer(record, limits).gaps {
     :explained(Explanation { turns, .. }) = gap else continue
     lost = world.game.pieces.filter(piece => {
       counts = record.snapshots[index..index + 2].map(
@@ -206,5 +203,16 @@ test "a remembered move is certain, unless its path or its copies leave it in do
 
       expect has_lookalike or has_certain_copy
     }
+  }
+}
+
+test "a remembered move is certain, unless its path or its copies leave it in doubt" (seed: u32) {
+  var rng = random.new(seed)
+  limits = up_to(each(1..=4))
+
+  // Few games have a remembered move that's a guess, so it takes many to be sure of meeting one.
+  for _ in 0..10 {
+    world = model.random_world(edit rng)
+    check_remembered_guesses(world, world.playtest(edit rng, has_notes: true), limits)
   }
 }
