@@ -8,7 +8,7 @@ import ./turn_order { Choice, Way }
 pub fn open_gaps(choices: [Choice?], side_count: Size) -> List<Bool> {
   claim result.size == choices.size
   claim every gap, choice in choices {
-    if choice is some(each) and each.contenders.any(link => link.start is none) { result[gap] }
+    if choice is some(each) and each.contenders.any(link => not link.is_found()) { result[gap] }
   }
 
   before = lags_along(choices, side_count, :forward)
@@ -76,7 +76,7 @@ fn carry(lags: Lags, links: [Link], way: Way) -> Lags {
 
 // The most by which going on by `link` can take longer than going on by `rival`.
 fn lag_behind(lags: Lags, link: Link, rival: Link, way: Way) -> Int? {
-  if link.start is none { return none }
+  if not link.is_found() { return none }
   (try lags.get((way.ends(link).0, way.ends(rival).0))) + link.turns - rival.turns
 }
 

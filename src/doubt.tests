@@ -6,7 +6,7 @@ fn outcomes(gaps: [List<Link>], sides: Size) -> List<List<List<Link>>> {
   var all: List<List<List<Link>>> = [gaps]
   for gap, links in gaps {
     for at, link in links {
-      if link.start is not none { continue }
+      if link.is_found() { continue }
       for earlier in copy all {
         for rounds in 0..4 {
           var later = copy earlier

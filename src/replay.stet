@@ -110,14 +110,14 @@ fn explain(
   is_open: Bool,
 ) -> Explanation {
   proved require is_searched(record, gap, found) and found.links.has(choice.shown)
-  proved require is_open or every link in choice.contenders { link.start is not none }
+  proved require is_open or every link in choice.contenders { link.is_found() }
   claim is_explained(record, gap, found, choice, :explained(result))
   claim is_marked(record.snapshots[gap + 1].notes, :explained(result))
 
   before = record.snapshots[gap]
   after = record.snapshots[gap + 1]
   moves = found.routes.pick(choice.shown.start else panic("a link that's shown was found"))
-  verdicts = if choice.contenders.any(link => link.start is none) {
+  verdicts = if choice.contenders.any(link => not link.is_found()) {
     recall.judge(record.game, before, after, moves)
   } else {
     certainty.judge(found.routes, choice.contenders.filter_map(link => link.start), moves)
@@ -151,7 +151,7 @@ fn appearing_piece(game: Game, before: Snapshot, after: Snapshot) -> Symbol? {
 
 fn why_cut(found: Findings, notes: Notes, limits: Limits) -> Cut {
   if found.stopped_at is some(turns) { return :gave_up(turns) }
-  if found.links.any(link => link.start is not none) {
+  if found.links.any(link => link.is_found()) {
     :out_of_turn
   } else if notes.turns is not none {
     :no_fit

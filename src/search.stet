@@ -27,6 +27,8 @@ pub data Limits { turns: TurnLimit, effort: Size }
 // If `start` is none, no way was found, and any that exists takes at least `turns` turns.
 pub data Link { first: SideIndex, next: SideIndex, turns: Size, start: Node? }
 
+pub fn Link.is_found(self) -> Bool { @start is not none }
+
 // There's a link for each pair of sides that the snapshots and notes allow. `stopped_at` is the
 // number of turns that was being tried if the effort ran out. `paused_after` is the effort that was
 // spent if the search stopped short of its limits, with links still to try.
@@ -111,10 +113,10 @@ pub fn search(
   spec untried = links
 
   for turns in 0..=(after.notes.turns?.most else limits.turns) {
-    if not links.any(link => link.start is none and link.turns == turns) { continue }
+    if not links.any(link => not link.is_found() and link.turns == turns) { continue }
     spent = Size(limits.effort - explorer.effort.left)
     may_pause = enough is some(least) and least <= spent <= limits.effort / pausing_share
-    if may_pause and links.any(link => link.start is not none) {
+    if may_pause and links.any(link => link.is_found()) {
       paused_after = spent
       break
     }
@@ -186,14 +188,14 @@ fn Explorer.try_links(edit self, edit links: List<Link>, position: [Symbol], tur
 
   for at in 0..links.size {
     var link = links[at]
-    if link.start is not none or link.turns != turns { continue }
+    if link.is_found() or link.turns != turns { continue }
     proof stay_right(@game, @target, @notes, @routes, position, links)
     if not @notes.is_too_few(turns) {
       link.start = @explore(State { position, side: link.first, turns_left: turns })
     }
 
     // It takes a whole round more to end on the same side's turn.
-    if link.start is none { link.turns += @game.sides.size }
+    if not link.is_found() { link.turns += @game.sides.size }
     links[at] = link
   }
 }

@@ -13,7 +13,7 @@ const walkers = duel(grid(5, 1), [Rule { manner: :step }])
 test "each pair of sides gets its own shortest link" {
   found = search(walkers, shot("A...B"), shot(".A..B"), Limits { turns: 6, effort: 1000 })
   expect found.stopped_at is none
-  expect found.links.map(link => (link.first, link.next, link.turns, link.start is not none))
+  expect found.links.map(link => (link.first, link.next, link.turns, link.is_found()))
     == [(0, 0, 8, false), (0, 1, 1, true), (1, 1, 8, false), (1, 0, 3, true)]
 }
 
@@ -25,7 +25,7 @@ test "a note of whose turn it is rules out the other links" {
 test "a count of turns rules out shorter links, and leaves no longer one open" {
   after = Snapshot { ..shot(".A..B"), notes: Notes { turns: TurnRange { fewest: 2, most: 6 } } }
   found = search(walkers, shot("A...B"), after, Limits { turns: each(0, 1000), effort: 1000 })
-  expect found.links.map(link => (link.first, link.next, link.turns, link.start is not none))
+  expect found.links.map(link => (link.first, link.next, link.turns, link.is_found()))
     == [(0, 1, 5, true), (1, 0, 3, true)]
 }
 

@@ -40,7 +40,7 @@ pub spec fn is_settled(gaps: [List<Link>], stretch: [Choice]) -> Bool {
 pub spec fn contends(chain: [Link], stretch: [Choice]) -> Bool {
   chain.size == stretch.size
     and (every at, link in chain { stretch[at].contenders.has(link) })
-    and (length(chain) >= shown_length(stretch) or any link in chain { link.start is none })
+    and (length(chain) >= shown_length(stretch) or any link in chain { not link.is_found() })
 }
 
 // Whether these gaps aren't cut, and have a cut or an end of the record on each side.
@@ -68,7 +68,7 @@ pub fn settle(gaps: [List<Link>], side_count: Size) -> List<Choice?> {
     if choice is some(each) { gaps[at].has(each.shown) }
   }
 
-  found = gaps.map(links => links.filter(link => link.start is not none))
+  found = gaps.map(links => links.filter(link => link.is_found()))
   var choices = List<Choice?>()
   while choices.size < gaps.size {
     invariant choices.size == 0 or choices.size == gaps.size or choices[choices.size - 1] is none
@@ -150,7 +150,7 @@ fn settle_stretch(gaps: [List<Link>], found: [List<Link>], side_count: Size) -> 
         chain_is_within(gaps, hoped, chain, at)
       }
 
-      if every link in chain { link.start is not none } { bounds_the_rest(found, known, chain, 0) }
+      if every link in chain { link.is_found() } { bounds_the_rest(found, known, chain, 0) }
     }
   }
 

@@ -53,7 +53,7 @@ test "a link contends only if it's in a chain as short as the shortest that was 
   most_unfound = rng.between(0, count * sides * sides)
   gaps = random_gaps(edit rng, sides, count, rounds: 3, most_unfound: most_unfound)
   all = chains(gaps).map(chain => (chain.sum(each => each.turns), chain))
-  known = all.filter(((_, chain)) => chain.all(each => each.start is not none))
+  known = all.filter(((_, chain)) => chain.all(each => each.is_found()))
   choices = settle(gaps, sides).filter_map(choice => choice)
   expect (choices.size == gaps.size) == not known.is_empty()
   fewest = known.map(((turns, _)) => turns).min() else return

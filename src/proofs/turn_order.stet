@@ -3,7 +3,7 @@ part of turn_order
 
 spec fn has_those_found(gaps: [List<Link>], found: [List<Link>]) -> Bool {
   found.size == gaps.size
-    and every at, links in gaps { found[at] == links.filter(link => link.start is not none) }
+    and every at, links in gaps { found[at] == links.filter(link => link.is_found()) }
 }
 
 spec fn total_at(totals: [Int?], side: Int) -> Int? {
