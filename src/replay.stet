@@ -150,7 +150,7 @@ fn appearing_piece(game: Game, before: Snapshot, after: Snapshot) -> Symbol? {
 }
 
 fn why_cut(found: Findings, notes: Notes, limits: Limits) -> Cut {
-  if found.stopped_at is some(turns) { return :gave_up(turns) }
+  if found.ending is :gave_up(turns) { return :gave_up(turns) }
   if found.links.any(link => link.is_found()) {
     :out_of_turn
   } else if notes.turns is not none {

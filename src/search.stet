@@ -29,10 +29,28 @@ pub data Link { first: SideIndex, next: SideIndex, turns: Size, start: Node? }
 
 pub fn Link.is_found(self) -> Bool { @start is not none }
 
-// There's a link for each pair of sides that the snapshots and notes allow. `stopped_at` is the
-// number of turns that was being tried if the effort ran out. `paused_after` is the effort that was
-// spent if the search stopped short of its limits, with links still to try.
-pub data Findings { routes: Routes, links: List<Link>, stopped_at: Size?, paused_after: Size? }
+// How far a search is asked to go. It never pauses until it has found some way across the gap.
+pub type Extent =
+  | to_limits        // It doesn't pause.
+  | to_first_find    // It may pause as soon as it can.
+  | to_effort(Size)  // It may pause once it has spent this much.
+
+fn Extent.is_reached(self, spent: Size) -> Bool {
+  match self {
+    :to_limits => false
+    :to_first_find => true
+    :to_effort(least) => spent >= least
+  }
+}
+
+// How a search ended.
+pub type Ending =
+  | finished              // No link is left to try within the turns allowed.
+  | gave_up(turns: Size)  // The effort ran out while it was trying this many turns.
+  | paused(spent: Size)   // It has links still to try, and has spent this much effort.
+
+// There's a link for each pair of sides that the snapshots and notes allow.
+pub data Findings { routes: Routes, links: List<Link>, ending: Ending }
 
 // Whether the moves explain the gap, and fit what was written down about it and whose turn it was.
 pub spec fn crosses(
@@ -88,19 +106,17 @@ pub spec fn Findings.are_complete(self, game: Game, before: Snapshot, after: Sna
   }
 }
 
-// If it has found a way and spent `enough` effort, it may pause before it tries more turns.
 pub fn search(
   game: Game,
   before: Snapshot,
   after: Snapshot,
   limits: Limits,
-  enough: Size? = none,
+  extent: Extent = :to_limits,
 ) -> Findings {
   claim result.are_complete(game, before, after)
 
   var links = untried_links(game, before, after)
-  var stopped_at: Size? = none
-  var paused_after: Size? = none
+  var ending = Ending.finished
   outlook = Outlook(game, after.position)
   var explorer = Explorer {
     game,
@@ -115,14 +131,14 @@ pub fn search(
   for turns in 0..=(after.notes.turns?.most else limits.turns) {
     if not links.any(link => not link.is_found() and link.turns == turns) { continue }
     spent = Size(limits.effort - explorer.effort.left)
-    may_pause = enough is some(least) and least <= spent <= limits.effort / pausing_share
+    may_pause = extent.is_reached(spent) and spent <= limits.effort / pausing_share
     if may_pause and links.any(link => link.is_found()) {
-      paused_after = spent
+      ending = :paused(spent)
       break
     }
 
     explorer.try_links(edit links, before.position, turns) catch _ {
-      stopped_at = turns
+      ending = :gave_up(turns)
       break
     }
   }
@@ -134,11 +150,10 @@ pub fn search(
   proof right_links_are_complete(game, before, after, untried, tried, Findings {
     routes: explorer.routes,
     links,
-    stopped_at,
-    paused_after,
+    ending,
   })
 
-  Findings { routes: take explorer.routes, links, stopped_at, paused_after }
+  Findings { routes: take explorer.routes, links, ending }
 }
 
 fn untried_links(game: Game, before: Snapshot, after: Snapshot) -> List<Link> {

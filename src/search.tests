@@ -12,7 +12,7 @@ const walkers = duel(grid(5, 1), [Rule { manner: :step }])
 
 test "each pair of sides gets its own shortest link" {
   found = search(walkers, shot("A...B"), shot(".A..B"), Limits { turns: 6, effort: 1000 })
-  expect found.stopped_at is none
+  expect found.ending == :finished
   expect found.links.map(link => (link.first, link.next, link.turns, link.is_found()))
     == [(0, 0, 8, false), (0, 1, 1, true), (1, 1, 8, false), (1, 0, 3, true)]
 }
@@ -42,7 +42,7 @@ test "each link is the shortest, with every explanation, however soon the effort
     found = search(world.game, shot(before), shot(after), Limits { turns: 4, effort })
     sides = world.game.sides.size
     expect found.links.size == sides * sides
-    expect found.stopped_at is none or effort < 60
+    expect found.ending == :finished or effort < 60
     for link in found.links {
       for shorter in link.turns % sides..link.turns by sides {
         expect world.explanations(before, after, link.first, shorter).is_empty()
@@ -53,7 +53,7 @@ test "each link is the shortest, with every explanation, however soon the effort
         expect found.routes.count([start]) == expected.size
         expect expected.has(found.routes.pick(start))
       } else {
-        expect link.turns >= (found.stopped_at else 5)
+        expect link.turns >= if found.ending is :gave_up(turns) { turns } else { 5 }
       }
     }
   }

@@ -14,13 +14,13 @@ pub fn survey(record: Record, limits: Limits) -> List<Findings> {
 
   (game, snapshots) = (record.game, record.snapshots)
   var findings = List.filled_by(snapshots.size - 1, gap => {
-    search.search(game, snapshots[gap], snapshots[gap + 1], limits, enough: 0)
+    search.search(game, snapshots[gap], snapshots[gap + 1], limits, :to_first_find)
   })
 
   loop {
     var is_settled = true
     for gap, choice in turn_order.settle(findings.map(best_case), game.sides.size) {
-      spent = findings[gap].paused_after else continue
+      :paused(spent) = findings[gap].ending else continue
 
       // A cut's label depends on how its search ends, so that goes on too.
       if choice is some(each) and each.contenders.all(link => findings[gap].links.has(link)) {
@@ -29,7 +29,7 @@ pub fn survey(record: Record, limits: Limits) -> List<Findings> {
 
       // Starting again saves keeping every gap's positions, and doubling bounds the work repeated.
       findings[gap] =
-        search.search(game, snapshots[gap], snapshots[gap + 1], limits, enough: 2 * spent + 1)
+        search.search(game, snapshots[gap], snapshots[gap + 1], limits, :to_effort(2 * spent + 1))
       is_settled = false
     }
 
@@ -40,6 +40,6 @@ pub fn survey(record: Record, limits: Limits) -> List<Findings> {
 // Returns a gap's links as they'd be if a paused search went on to find each one at once. If none
 // of those would contend even then, going on can't change a choice or spare a cut.
 fn best_case(found: Findings) -> List<Link> {
-  if found.paused_after is none { return found.links }
+  if found.ending is not :paused(_) { return found.links }
   found.links.map(link => Link { ..link, start: link.start else goal })
 }

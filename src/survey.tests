@@ -5,7 +5,7 @@ import ./samples { random_stroll }
 fn check_against_full_search(record: Record, limits: Limits) {
   (game, snapshots) = (record.game, record.snapshots)
   full = List.filled_by(snapshots.size - 1, gap => {
-    search.search(game, snapshots[gap], snapshots[gap + 1], limits)
+    search.search(game, snapshots[gap], snapshots[gap + 1], limits, :to_limits)
   })
 
   surveyed = survey(record, limits)
@@ -14,7 +14,7 @@ fn check_against_full_search(record: Record, limits: Limits) {
   for gap, found in surveyed {
     expect full[gap].routes.edges[..found.routes.edges.size] == found.routes.edges
     if choices[gap] is none {
-      expect found.links == full[gap].links and found.stopped_at == full[gap].stopped_at
+      expect found.links == full[gap].links and found.ending == full[gap].ending
     }
   }
 }
