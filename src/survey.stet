@@ -19,13 +19,14 @@ pub fn survey(record: Record, limits: Limits) -> List<Findings> {
 
   loop {
     var is_settled = true
-    for gap, choice in turn_order.settle(findings.map(best_case), game.sides.size) {
+    links = findings.map(found => found.links)
+    best_case = turn_order.settle_among(links, findings.map(findable_links), game.sides.size)
+    for gap, choice in best_case {
       :paused(spent) = findings[gap].ending else continue
 
-      // A cut's label depends on how its search ends, so that goes on too.
-      if choice is some(each) and each.contenders.all(link => findings[gap].links.has(link)) {
-        continue
-      }
+      // If no link that's still to try would contend even in the best case, going on can't change a
+      // choice. But a cut's label depends on how its search ends, so that always goes on.
+      if choice is some(each) and each.contenders.all(link => link.is_found()) { continue }
 
       // Starting again saves keeping every gap's positions, and doubling bounds the work repeated.
       findings[gap] =
@@ -37,9 +38,7 @@ pub fn survey(record: Record, limits: Limits) -> List<Findings> {
   }
 }
 
-// Returns a gap's links as they'd be if a paused search went on to find each one at once. If none
-// of those would contend even then, going on can't change a choice or spare a cut.
-fn best_case(found: Findings) -> List<Link> {
-  if found.ending is not :paused(_) { return found.links }
-  found.links.map(link => Link { ..link, start: link.start else goal })
+// Returns the links that were found, and any that a paused search might find as soon as it goes on.
+fn findable_links(found: Findings) -> List<Link> {
+  found.links.filter(link => link.is_found() or found.ending is :paused(_))
 }

@@ -68,15 +68,25 @@ pub fn settle(gaps: [List<Link>], side_count: Size) -> List<Choice?> {
     if choice is some(each) { gaps[at].has(each.shown) }
   }
 
-  found = gaps.map(links => links.filter(link => link.is_found()))
+  settle_among(gaps, gaps.map(links => links.filter(link => link.is_found())), side_count)
+}
+
+// Settles the gaps as if just the `usable` links had been found. They include all that really were.
+pub fn settle_among(gaps: [List<Link>], usable: [List<Link>], side_count: Size) -> List<Choice?> {
+  proved require has_those_found(gaps, usable)
+  claim result.size == gaps.size and are_settled(gaps, result)
+  claim every at, choice in result {
+    if choice is some(each) { gaps[at].has(each.shown) }
+  }
+
   var choices = List<Choice?>()
   while choices.size < gaps.size {
     invariant choices.size == 0 or choices.size == gaps.size or choices[choices.size - 1] is none
 
     spec earlier = choices
     from = choices.size
-    to = from + stretch_length(found[from..], side_count)
-    stretch = settle_stretch(gaps[from..to], found[from..to], side_count)
+    to = from + stretch_length(usable[from..], side_count)
+    stretch = settle_stretch(gaps[from..to], usable[from..to], side_count)
     for at, choice in stretch {
       invariant choices.size == from + at and choices[..from] == earlier
 
@@ -96,21 +106,21 @@ type Totals = List<Int?>
 fn any_side(side_count: Size) -> Totals { List.filled(side_count, 0) }
 
 // Going as far as possible before each cut makes for the fewest cuts.
-fn stretch_length(found: [List<Link>], side_count: Size) -> Size {
+fn stretch_length(usable: [List<Link>], side_count: Size) -> Size {
   var totals = any_side(side_count)
-  for count, links in found {
+  for count, links in usable {
     totals = carry(totals, links, :forward)
     if totals.all(total => total is none) { return count }
   }
 
-  found.size
+  usable.size
 }
 
-fn settle_stretch(gaps: [List<Link>], found: [List<Link>], side_count: Size) -> List<Choice> {
-  proved require has_those_found(gaps, found)
+fn settle_stretch(gaps: [List<Link>], usable: [List<Link>], side_count: Size) -> List<Choice> {
+  proved require has_those_found(gaps, usable)
   claim is_settled(gaps, result)
 
-  known = Tally(found, side_count)
+  known = Tally(usable, side_count)
   hoped = Tally(gaps, side_count)
   fewest =
     known.after[0].filter_map(total => total).min() else panic("a stretch has an explanation")
@@ -129,14 +139,14 @@ fn settle_stretch(gaps: [List<Link>], found: [List<Link>], side_count: Size) -> 
       total_at(known.after[gap], side) is some(rest) and shown_length(choices) + rest <= fewest
     }
 
-    shortest = found[gap].filter(link => known.total_with(gap, link) == fewest)
+    shortest = usable[gap].filter(link => known.total_with(gap, link) == fewest)
     contenders =
       gaps[gap].filter(link => hoped.total_with(gap, link) is some(total) and total <= fewest)
     shown = shortest.first_where(link => turn_of is none or turn_of == link.first) else {
       panic("a shortest explanation goes on to the end of its stretch")
     }
 
-    proof none_beats_fewest(found, known, fewest, gap, shown.first)
+    proof none_beats_fewest(usable, known, fewest, gap, shown.first)
     turn_of = shown.next
     choices.push(Choice { shown, shortest, contenders })
   }
@@ -150,7 +160,7 @@ fn settle_stretch(gaps: [List<Link>], found: [List<Link>], side_count: Size) -> 
         chain_is_within(gaps, hoped, chain, at)
       }
 
-      if every link in chain { link.is_found() } { bounds_the_rest(found, known, chain, 0) }
+      if every link in chain { link.is_found() } { bounds_the_rest(usable, known, chain, 0) }
     }
   }
 

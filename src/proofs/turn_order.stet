@@ -1,9 +1,14 @@
 // Why no chain of links that's as short as the shown one is left out.
 part of turn_order
 
-spec fn has_those_found(gaps: [List<Link>], found: [List<Link>]) -> Bool {
-  found.size == gaps.size
-    and every at, links in gaps { found[at] == links.filter(link => link.is_found()) }
+pub spec fn has_those_found(gaps: [List<Link>], usable: [List<Link>]) -> Bool {
+  usable.size == gaps.size and every at, links in gaps { keeps_found(links, usable[at]) }
+}
+
+// Whether `kept` has only links of the gap, and every one of them that was found.
+spec fn keeps_found(links: [Link], kept: [Link]) -> Bool {
+  (every link in kept { links.has(link) })
+    and every link in links { kept.has(link) or not link.is_found() }
 }
 
 spec fn total_at(totals: [Int?], side: Int) -> Int? {
