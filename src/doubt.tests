@@ -25,12 +25,14 @@ fn summary(choice: Choice) -> (Size, Set<Size>) {
   (choice.shown.turns, Set.of(choice.shortest.filter_map(link => link.start)))
 }
 
-test "a gap is open if its summary could change, and isn't if that plainly can't" (seed: u32) {
+test "other ways are open if a gap's summary could change, and not if it plainly can't" (
+  seed: u32,
+) {
   var rng = random.new(seed)
   (sides, count) = (each(2, 3), rng.between(2, 6))
   gaps = random_gaps(edit rng, sides, count, rounds: 2, most_unfound: 3)
   choices = turn_order.settle(gaps, sides)
-  are_open = open_gaps(choices, sides)
+  has_open_ways = find_open_ways(choices, sides)
   var from = 0
   for stretch in choices.split_where(choice => choice is none) {
     others = outcomes(gaps[from..from + stretch.size], sides)
@@ -38,14 +40,14 @@ test "a gap is open if its summary could change, and isn't if that plainly can't
     is_all_seen = stretch.all(choice => choice?.contenders == choice?.shortest)
     for gap, choice in stretch.filter_map(choice => choice) {
       could_change = others.any(other => other[gap].map(summary) != summary(choice))
-      if could_change { expect are_open[from + gap] }
-      if is_all_seen { expect not are_open[from + gap] }
+      if could_change { expect has_open_ways[from + gap] }
+      if is_all_seen { expect not has_open_ways[from + gap] }
 
       // Otherwise the lags are only bounds, which no one outcome need reach together.
       is_exact = choice.contenders == choice.shortest
         and (sides == 2 or choice.shortest.size == 1)
         and choice.shortest.all(link => link.turns == choice.shown.turns)
-      if is_exact { expect are_open[from + gap] == could_change }
+      if is_exact { expect has_open_ways[from + gap] == could_change }
     }
 
     from += stretch.size + 1
@@ -64,5 +66,5 @@ test "a count stands if a hidden way would shorten all the ways that it counts a
 
   choices = turn_order.settle(gaps, 2)
   expect choices.map(choice => choice?.shortest.size) == [1, 1, 2, 2, 2]
-  expect open_gaps(choices, 2) == [true, true, false, false, false]
+  expect find_open_ways(choices, 2) == [true, true, false, false, false]
 }

@@ -76,7 +76,7 @@ fn check_moves(game: Game, scene: [Frame], explanation: Explanation) {
       expect frame.trails.map(trail => trail.is_faint) == List.filled(at, true) + [false]
       check_caption(game, frame.panel.last_items(3), at + 1, turn)
       expect frame.panel_dashes.last() == (turn.certainty == :guess)
-      expect frame.panel[1].ends_with("leave other ways open.") == explanation.has_unseen_rivals
+      expect frame.panel[1].ends_with("leave other ways open.") == explanation.has_open_ways
     }
 
     check_move(turns[at], position, turn.move)

@@ -19,8 +19,9 @@ pub data Explanation {
   first: SideIndex,
   turns: List<Turn>,
   count: Int?,  // how many shortest explanations were found, or none if they're beyond counting
-  // whether one beyond the search's limits might change the length or count
-  has_unseen_rivals: Bool,
+  // Whether the search's limits leave other ways open: one beyond them, in this gap or another,
+  // might change this gap's length or count.
+  has_open_ways: Bool,
 }
 
 // Why a gap has no explanation.
@@ -81,10 +82,10 @@ fn explain_gaps(record: Record, limits: Limits) -> List<Gap> {
   snapshots = record.snapshots
   findings = survey(record, limits)
   choices = turn_order.settle(findings.map(found => found.links), record.game.sides.size)
-  are_open = doubt.open_gaps(choices, record.game.sides.size)
+  has_open_ways = doubt.find_open_ways(choices, record.game.sides.size)
   gaps = List.filled_by(choices.size, gap => {
     if choices[gap] is some(choice) {
-      return Gap.explained(explain(record, gap, findings[gap], choice, are_open[gap]))
+      return Gap.explained(explain(record, gap, findings[gap], choice, has_open_ways[gap]))
     }
 
     appeared = appearing_piece(record.game, snapshots[gap], snapshots[gap + 1])
@@ -107,10 +108,10 @@ fn explain(
   gap: Size,
   found: Findings,
   choice: Choice,
-  is_open: Bool,
+  has_open_ways: Bool,
 ) -> Explanation {
   proved require is_searched(record, gap, found) and found.links.has(choice.shown)
-  proved require is_open or every link in choice.contenders { link.is_found() }
+  proved require has_open_ways or every link in choice.contenders { link.is_found() }
   claim is_explained(record, gap, found, choice, :explained(result))
   claim is_marked(record.snapshots[gap + 1].notes, :explained(result))
 
@@ -132,7 +133,7 @@ fn explain(
       is_remembered: remembered[turn],
     }),
     count: found.routes.count(choice.shortest.filter_map(link => link.start)),
-    has_unseen_rivals: is_open,
+    has_open_ways: has_open_ways,
   }
 
   prove stories.moves_of(:explained(explanation)) == moves

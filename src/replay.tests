@@ -20,7 +20,7 @@ test "the same snapshot twice takes no turns" {
 
 fn amber_steps(from: Size, to: Size) -> Gap {
   turn = Turn { move: Move { symbol: 'A', from, hops: [Hop { to }] }, certainty: :guess }
-  :explained(Explanation { first: 0, turns: [turn], count: 1, has_unseen_rivals: false })
+  :explained(Explanation { first: 0, turns: [turn], count: 1, has_open_ways: false })
 }
 
 test "a replay with a missing gap, a wrong ending, an illegal move or one out of turn is rejected" {

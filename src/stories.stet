@@ -37,9 +37,9 @@ pub spec fn is_between_cuts(gaps: [Gap], from: Int, to: Int) -> Bool {
 // open. And every shortest story bears out every verdict.
 pub spec fn holds_up(record: Record, from: Int, stretch: [Gap]) -> Bool {
   shown = stretch.map(gap => passage_of(record.game, gap))
-  admits_doubt = any gap in stretch { gap is :explained(each) and each.has_unseen_rivals }
+  has_open_ways = any gap in stretch { gap is :explained(each) and each.has_open_ways }
   is_story(record, from, shown)
-    and (admits_doubt or is_shortest(record, from, shown))
+    and (has_open_ways or is_shortest(record, from, shown))
     and every rival: List<Passage> {
       if rival.size == stretch.size and is_shortest(record, from, rival) { agrees(rival, stretch) }
     }

@@ -196,10 +196,11 @@ fn Tally.total_with(self, gap: Size, link: Link) -> Int? {
   (try @before[gap][link.first]) + link.turns + (try @after[gap + 1][link.next])
 }
 
-pub type Way = forward | backward
+// The direction in which the gaps of a stretch are gone through.
+pub type Sweep = forward | backward
 
 // Returns the side at a link's near end, and then at its far one.
-pub fn Way.ends(self, link: Link) -> (SideIndex, SideIndex) {
+pub fn Sweep.ends(self, link: Link) -> (SideIndex, SideIndex) {
   match self {
     :forward => (link.first, link.next)
     :backward => (link.next, link.first)
@@ -207,12 +208,12 @@ pub fn Way.ends(self, link: Link) -> (SideIndex, SideIndex) {
 }
 
 // Carries totals across a gap.
-fn carry(totals: Totals, links: [Link], way: Way) -> Totals {
-  claim is_carried(totals, links, way, result)
+fn carry(totals: Totals, links: [Link], sweep: Sweep) -> Totals {
+  claim is_carried(totals, links, sweep, result)
 
   var carried: Totals = List.filled(totals.size, none)
   for link in links {
-    (near, far) = way.ends(link)
+    (near, far) = sweep.ends(link)
     total = (totals[near] else continue) + link.turns
     carried[far] = min(total, carried[far] else total)
   }

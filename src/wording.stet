@@ -72,7 +72,7 @@ pub fn gap_words(record: Record, gap: Size, medium: Medium) -> Text {
 
 pub fn explanation_words(explanation: Explanation) -> Text {
   turns = explanation.turns.size.with_noun("turn", "turns")
-  if explanation.has_unseen_rivals { return "{turns}. The search's limits leave other ways open." }
+  if explanation.has_open_ways { return "{turns}. The search's limits leave other ways open." }
   if explanation.turns.is_empty() { return "The board didn't change." }
   match explanation.count {
     some(1) => "{turns}, the only shortest explanation."

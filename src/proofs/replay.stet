@@ -16,7 +16,7 @@ spec fn is_explained(record: Record, at: Int, found: Findings, choice: Choice, g
 
   explanation.first == choice.shown.first
     and (choice.shown.start is some(start) and found.routes.leads(start, moves))
-    and (is_judged or (explanation.has_unseen_rivals and is_recalled))
+    and (is_judged or (explanation.has_open_ways and is_recalled))
 }
 
 spec fn is_marked(notes: Notes, gap: Gap) -> Bool {
@@ -165,7 +165,7 @@ proof fn stretch_holds(
     if rival.size == stretch.size
         and stories.is_story(record, from, rival)
         and stories.length(rival) < stories.length(shown) {
-      any gap in stretch { gap is :explained(each) and each.has_unseen_rivals }
+      any gap in stretch { gap is :explained(each) and each.has_open_ways }
     }
   }
 }
@@ -191,7 +191,7 @@ proof fn rival_contends(
   }
 
   claim if stories.length(rival) < turn_order.shown_length(choices) {
-    any gap in stretch { gap is :explained(each) and each.has_unseen_rivals }
+    any gap in stretch { gap is :explained(each) and each.has_open_ways }
   }
 
   chain = chain_for(findings, rival)

@@ -20,26 +20,26 @@ spec fn is_start(totals: [Int?], side_count: Int) -> Bool {
 }
 
 // Whether no link gives a smaller total than the carried one, and some link gives just that.
-spec fn is_carried(totals: [Int?], links: [Link], way: Way, carried: [Int?]) -> Bool {
+spec fn is_carried(totals: [Int?], links: [Link], sweep: Sweep, carried: [Int?]) -> Bool {
   is_least = every link in links {
-    way.ends(link).0 < totals.size
-      and if total_at(totals, way.ends(link).0) is some(near) {
-        total_at(carried, way.ends(link).1) is some(far) and far <= near + link.turns
+    sweep.ends(link).0 < totals.size
+      and if total_at(totals, sweep.ends(link).0) is some(near) {
+        total_at(carried, sweep.ends(link).1) is some(far) and far <= near + link.turns
       }
   }
 
   is_reached = every side in 0..carried.size {
     if carried[side] is some(far) {
-      any link in links { reaches(totals, link, way, side, far) }
+      any link in links { reaches(totals, link, sweep, side, far) }
     }
   }
 
   carried.size == totals.size and is_least and is_reached
 }
 
-spec fn reaches(totals: [Int?], link: Link, way: Way, side: Int, far: Int) -> Bool {
-  way.ends(link).1 == side
-    and total_at(totals, way.ends(link).0) is some(near)
+spec fn reaches(totals: [Int?], link: Link, sweep: Sweep, side: Int, far: Int) -> Bool {
+  sweep.ends(link).1 == side
+    and total_at(totals, sweep.ends(link).0) is some(near)
     and far == near + link.turns
 }
 
