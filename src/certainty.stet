@@ -15,16 +15,16 @@ pub spec fn bears_out(rival: [Move], shown: [Move], verdicts: [Certainty]) -> Bo
   verdicts.size == shown.size and every turn, move in shown {
     (verdicts[turn] == :guess or rival.has(move))
       and (verdicts[turn] != :certain or (turn < rival.size and rival[turn] == move))
-      and times_marked(shown, verdicts, move) <= plays(rival, move)
+      and times_called_certain(shown, verdicts, move) <= plays(rival, move)
   }
 }
 
 // How many times the move is shown and isn't called a guess.
-pub spec fn times_marked(shown: [Move], verdicts: [Certainty], move: Move) -> Int {
-  range_list(0, shown.size).count(turn => is_marked(shown, verdicts, move, turn))
+pub spec fn times_called_certain(shown: [Move], verdicts: [Certainty], move: Move) -> Int {
+  range_list(0, shown.size).count(turn => is_called_certain(shown, verdicts, move, turn))
 }
 
-pub spec fn is_marked(shown: [Move], verdicts: [Certainty], move: Move, turn: Int) -> Bool {
+pub spec fn is_called_certain(shown: [Move], verdicts: [Certainty], move: Move, turn: Int) -> Bool {
   shown.get(turn) == move and verdicts.get(turn) != :guess
 }
 

@@ -40,8 +40,9 @@ test "every move that the explanations share is marked, as often and as firmly a
       judged = verdicts([shown, one, other])
       for turn, letter in shown.bytes {
         expect (judged[turn] == :certain) == (one.get(turn) == letter and other.get(turn) == letter)
-        marked = List.filled_by(shown.size, at => Int(shown[at] == letter and judged[at] != :guess))
-        expect marked.sum()
+        certain_copies =
+          List.filled_by(shown.size, at => Int(shown[at] == letter and judged[at] != :guess))
+        expect certain_copies.sum()
           == [shown, one, other].map(word => word.bytes.count(c => c == letter)).min()
       }
     }

@@ -113,7 +113,7 @@ fn explain(
   proved require is_searched(record, gap, found) and found.links.has(choice.shown)
   proved require has_open_ways or every link in choice.contenders { link.is_found() }
   claim is_explained(record, gap, found, choice, :explained(result))
-  claim is_marked(record.snapshots[gap + 1].notes, :explained(result))
+  claim shows_remembered(record.snapshots[gap + 1].notes, :explained(result))
 
   before = record.snapshots[gap]
   after = record.snapshots[gap + 1]

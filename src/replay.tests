@@ -120,10 +120,10 @@ test "a certain move is in every shortest story, even those beyond the search's 
     stories = shortest_stories(world, snapshots, 4)
     for gap, explanation in explanations {
       for at, turn in explanation.turns {
-        marked =
+        times_certain =
           explanation.turns.count(each => each.move == turn.move and each.certainty != :guess)
         for story in stories {
-          expect story.gaps[gap].count(move => move == turn.move) >= marked
+          expect story.gaps[gap].count(move => move == turn.move) >= times_certain
           if turn.certainty == :certain { expect story.gaps[gap].get(at) == turn.move }
         }
       }

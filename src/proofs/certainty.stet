@@ -108,24 +108,28 @@ proof fn ranked_verdicts_hold(
 
   claim bears_out(rival, shown, verdicts)
 
-  prove every move in shown { times_marked(shown, verdicts, move) <= plays(rival, move) } by {
-    // Every other marked copy of the move is ahead of the last one.
-    marked = range_list(0, shown.size).filter(turn => is_marked(shown, verdicts, move, turn))
-    priorities = marked.map(turn => priority(is_fixed, turn))
+  prove every move in shown {
+    times_called_certain(shown, verdicts, move) <= plays(rival, move)
+  } by {
+    // Every other certain copy of the move is ahead of the last one.
+    certain_turns =
+      range_list(0, shown.size).filter(turn => is_called_certain(shown, verdicts, move, turn))
+    priorities = certain_turns.map(turn => priority(is_fixed, turn))
     if priorities.max() is some(highest) and priorities.find(highest) is some(at) {
-      last = marked[at]
+      last = certain_turns[at]
 
       // The prover finds the next step more surely by the index.
-      prove every index in 0..marked.size {
-        priorities[index] == priority(is_fixed, marked[index]) and priorities[index] <= highest
+      prove every index in 0..certain_turns.size {
+        priorities[index] == priority(is_fixed, certain_turns[index])
+          and priorities[index] <= highest
       }
 
-      prove every turn in marked { priority(is_fixed, turn) <= priority(is_fixed, last) }
+      prove every turn in certain_turns { priority(is_fixed, turn) <= priority(is_fixed, last) }
 
       count_with_one_more(
         shown.size,
         last,
-        turn => is_marked(shown, verdicts, move, turn),
+        turn => is_called_certain(shown, verdicts, move, turn),
         other => is_ahead(shown, is_fixed, other, last),
       )
     }

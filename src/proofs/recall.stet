@@ -183,7 +183,7 @@ proof fn marks_have_lines(
   require every turn, verdict in verdicts { verdict == :guess or marks[turn] }
   decreases size
   claim marks[..size].count_of(true) <= remembered.played.size
-    and range_list(0, size).count(turn => certainty.is_marked(shown, verdicts, move, turn))
+    and range_list(0, size).count(turn => certainty.is_called_certain(shown, verdicts, move, turn))
       <= remembered.played[..marks[..size].count_of(true)].count(line => line.describes(move))
 
   if size > 0 {
@@ -223,7 +223,7 @@ proof fn rival_bears_out(
 
   all_might_be_played(game, before.position, first, rival, after.position, lost)
   prove every move in shown {
-    certainty.times_marked(shown, verdicts, move) <= certainty.plays(rival, move)
+    certainty.times_called_certain(shown, verdicts, move) <= certainty.plays(rival, move)
   } by {
     if has_no_lookalike(game, lost, move) {
       marks_have_lines(after.notes, shown, marks, verdicts, move, shown.size)

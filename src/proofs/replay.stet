@@ -19,7 +19,7 @@ spec fn is_explained(record: Record, at: Int, found: Findings, choice: Choice, g
     and (is_judged or (explanation.has_open_ways and is_recalled))
 }
 
-spec fn is_marked(notes: Notes, gap: Gap) -> Bool {
+spec fn shows_remembered(notes: Notes, gap: Gap) -> Bool {
   moves = stories.moves_of(gap)
   not notes.fit(moves) or notes.are_marked(moves, stories.marks_of(gap))
 }
@@ -120,7 +120,7 @@ proof fn all_notes_hold(record: Record, findings: [Findings], choices: [Choice?]
     if choices[at] is some(choice) {
       findings[at].links.has(choice.shown)
         and is_explained(record, at, findings[at], choice, gaps[at])
-        and is_marked(record.snapshots[at + 1].notes, gaps[at])
+        and shows_remembered(record.snapshots[at + 1].notes, gaps[at])
     } else {
       gaps[at] is :cut(_)
     }
