@@ -127,7 +127,7 @@ fn move_rows(game: Game, explanation: Explanation, film: Storyboard, gap: Size) 
 }
 
 fn move_row(game: Game, turn: Turn, count: Int, y: F64) -> Text {
-  side = game.sides[game.piece(turn.move.symbol).side]
+  side = game.side_of(turn.move.symbol)
   (x, room) = (text_left + 68.0, text_room - 68.0)
   taken = wording.capture_words(game, turn.move, :picture).map(words => " · {words}") else ""
   [
@@ -151,7 +151,7 @@ fn timeline(replay: Replay, film: Storyboard) -> Text {
     match gap {
       :explained(explanation) => for at, turn in explanation.turns {
         (x, length) = extent(film, scene.turns[at])
-        color = game.sides[game.piece(turn.move.symbol).side].color
+        color = game.side_of(turn.move.symbol).color
 
         // A short mark is thinner, so that a guess still has room for its dashes.
         stroke = svg.trail_stroke(color.trail, min(4.0, length / 7.0), turn.certainty)

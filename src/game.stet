@@ -57,6 +57,8 @@ pub fn Game.piece(self, symbol: Symbol) -> read Piece {
   @pieces.first_where(piece => piece.symbol == symbol) else panic("every symbol is declared")
 }
 
+pub fn Game.side_of(self, symbol: Symbol) -> read Side { @sides[@piece(symbol).side] }
+
 // Whether the rule lets the piece jump or capture what's on a space.
 pub fn Game.may_target(self, piece: Piece, rule: Rule, symbol: Symbol) -> Bool {
   claim result == rules.may_target(self, piece, rule, symbol)

@@ -38,10 +38,7 @@ fn Painter.during(self, span: Span, content: Str) -> Text {
   svg.during(span, @film.length, content)
 }
 
-fn Painter.color(self, symbol: Symbol) -> Color {
-  game = @replay.record.game
-  game.sides[game.piece(symbol).side].color
-}
+fn Painter.color(self, symbol: Symbol) -> Color { @replay.record.game.side_of(symbol).color }
 
 fn Painter.definitions(self) -> Text {
   game = @replay.record.game

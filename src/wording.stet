@@ -105,7 +105,7 @@ pub fn listing(replay: Replay) -> List<Text> {
       :explained(explanation) => {
         lines.push("  {explanation_words(explanation)}")
         for at, turn in explanation.turns {
-          side = game.sides[game.side_after(explanation.first, at)].name
+          side = game.side_of(turn.move.symbol).name
           taken = capture_words(game, turn.move, :list).map(words => ", {words}") else ""
           move = move_words(game, turn.move, :list)
           lines.push("  {at + 1}. {side}: {move}{taken} ({verdict_words(turn)})")
