@@ -2,9 +2,10 @@
 import ./certainty { Certainty }
 import ./game { Game }
 import ./layout
+import ./lettering { Label }
 import ./replay { Explanation, Replay, Turn }
 import ./storyboard { Span, Storyboard }
-import ./svg { Label, faint_ink, ink, number }
+import ./svg { faint_ink, ink, number }
 import ./wording { Medium }
 
 const full_width = 944.0

@@ -2,9 +2,10 @@
 import ./captions
 import ./game { Color, Piece, Symbol }
 import ./layout { Layout, center }
+import ./lettering { Label }
 import ./replay { Replay, Turn }
 import ./storyboard { Span, Sprite, Storyboard }
-import ./svg { Label, number }
+import ./svg { number }
 import ./wording { Medium }
 
 const width = 1000
