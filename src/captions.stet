@@ -6,7 +6,7 @@ import ./lettering { Label }
 import ./replay { Explanation, Replay, Turn }
 import ./storyboard { Span, Storyboard }
 import ./svg { faint_ink, ink, number }
-import ./wording { Medium }
+import ./wording { Names }
 
 const full_width = 944.0
 const panel_left = 612.0
@@ -22,32 +22,32 @@ const gold = "#d9a520"
 const heading = Label { size: 17.0, room: text_room, is_bold: true }
 const note = Label { size: 13.0, room: text_room, fill: faint_ink }
 
-pub fn draw(replay: Replay, film: Storyboard) -> Text {
+pub fn draw(replay: Replay, names: Names, film: Storyboard) -> Text {
   title = Label { size: 28.0, room: full_width, is_bold: true }
   frame = "x='{panel_left}' y='{layout.top}' width='{panel_width}' height='{layout.side}' rx='18'"
   [
-    title.at(layout.left, 50.0, Medium.picture.name(replay.record.title)),
+    title.at(layout.left, 50.0, names.title),
     "<rect {frame} fill='#fff' stroke='#e6dcc4'/>\n",
     key(),
-    "<g id='snapshots'>\n{snapshot_banners(replay, film)}</g>\n",
+    "<g id='snapshots'>\n{snapshot_banners(names, film)}</g>\n",
     svg.during(film.snapshots[0], film.length, overview(replay)),
-    List.filled_by(replay.gaps.size, gap => gap_panel(replay, film, gap)).join(""),
-    timeline(replay, film),
+    List.filled_by(replay.gaps.size, gap => gap_panel(replay, names, film, gap)).join(""),
+    timeline(replay, names, film),
   ].join("")
 }
 
 // The board has a gold frame for just as long as it shows what was written down.
-fn snapshot_banners(replay: Replay, film: Storyboard) -> Text {
+fn snapshot_banners(names: Names, film: Storyboard) -> Text {
   banner = Label { size: 18.0, room: full_width, is_bold: true }
   var banners = ""
-  for index, snapshot in replay.record.snapshots {
+  for index, name in names.snapshots {
     banners.add(
       svg.during(
         film.snapshots[index],
         film.length,
         [
           layout.square("fill='none' stroke='{gold}' stroke-width='5'"),
-          banner.at(layout.left, 88.0, "◆ As written down: {Medium.picture.name(snapshot.label)}"),
+          banner.at(layout.left, 88.0, "◆ As written down: {name}"),
         ].join(""),
       )
     )
@@ -91,18 +91,18 @@ fn swatch(x: F64, y: F64, color: Str, certainty: Certainty) -> Text {
   "<path d='M{x} {y}h32' {svg.trail_stroke(color, 4.0, certainty)}/>"
 }
 
-fn gap_panel(replay: Replay, film: Storyboard, gap: Size) -> Text {
+fn gap_panel(replay: Replay, names: Names, film: Storyboard, gap: Size) -> Text {
   game = replay.record.game
   (summary, rows) = match replay.gaps[gap] {
-    :explained(each) => (wording.explanation_words(each), move_rows(game, each, film, gap))
-    :cut(cut) => ("Cut. {wording.cut_words(game, cut, :picture)}", "")
+    :explained(each) => (wording.explanation_words(each), move_rows(game, names, each, film, gap))
+    :cut(cut) => ("Cut. {wording.cut_words(names, cut)}", "")
   }
 
   svg.during(
     film.with_ending(gap),
     film.length,
     [
-      heading.at(text_left, layout.top + 34.0, wording.gap_words(replay.record, gap, :picture)),
+      heading.at(text_left, layout.top + 34.0, wording.gap_words(names, gap)),
       note.at(text_left, layout.top + 56.0, summary),
       "\n{rows}",
     ].join(""),
@@ -110,7 +110,13 @@ fn gap_panel(replay: Replay, film: Storyboard, gap: Size) -> Text {
 }
 
 // Each row appears as its move is made, and stays until its page is full.
-fn move_rows(game: Game, explanation: Explanation, film: Storyboard, gap: Size) -> Text {
+fn move_rows(
+  game: Game,
+  names: Names,
+  explanation: Explanation,
+  film: Storyboard,
+  gap: Size,
+) -> Text {
   spans = film.scenes[gap].turns
   var rows = ""
   for at, turn in explanation.turns {
@@ -120,30 +126,34 @@ fn move_rows(game: Game, explanation: Explanation, film: Storyboard, gap: Size) 
     box = "x='{panel_left + 8.0}' y='{y}' width='{panel_width - 16.0}' height='{row_height}' rx='8'"
     rows.add(svg.during(spans[at], film.length, "<rect {box} fill='#f6eed8'/>"))
     rows.add(
-      svg.during(Span { from: spans[at].from, until }, film.length, move_row(game, turn, at + 1, y))
+      svg.during(
+        Span { from: spans[at].from, until },
+        film.length,
+        move_row(game, names, turn, at + 1, y),
+      )
     )
   }
 
   rows
 }
 
-fn move_row(game: Game, turn: Turn, count: Int, y: F64) -> Text {
-  side = game.side_of(turn.move.symbol)
+fn move_row(game: Game, names: Names, turn: Turn, count: Int, y: F64) -> Text {
+  color = game.side_of(turn.move.symbol).color
   (x, room) = (text_left + 68.0, text_room - 68.0)
-  taken = wording.capture_words(game, turn.move, :picture).map(words => " · {words}") else ""
+  taken = wording.capture_words(names, turn.move).map(words => " · {words}") else ""
   [
     Label { ..note, room: 22.0, anchor: :end }.at(text_left + 16.0, y + 25.0, "{count}"),
-    swatch(text_left + 26.0, y + 20.0, side.color.trail, turn.certainty),
+    swatch(text_left + 26.0, y + 20.0, color.trail, turn.certainty),
     Label { size: 15.0, room }.at(
       x,
       y + 18.0,
-      "{Medium.picture.name(side.name)}: {wording.move_words(game, turn.move, :picture)}",
+      "{names.owners[turn.move.symbol]}: {wording.move_words(names, turn.move)}",
     ),
     Label { ..note, size: 12.0, room }.at(x, y + 34.0, "{wording.verdict_words(turn)}{taken}"),
   ].join("")
 }
 
-fn timeline(replay: Replay, film: Storyboard) -> Text {
+fn timeline(replay: Replay, names: Names, film: Storyboard) -> Text {
   game = replay.record.game
   var marks =
     "<path d='M{layout.left} {timeline_y}h{full_width}' stroke='#e6dcc4' stroke-width='2'/>\n"
@@ -174,12 +184,12 @@ fn timeline(replay: Replay, film: Storyboard) -> Text {
   sweep =
     "<animateMotion path='M0 0h{full_width}' {svg.timing(Span { from: 0, until: film.length })}/>"
   playhead = "<path d='M{layout.left} {timeline_y - 11.0}l-6 -10h12z' fill='{ink}'>{sweep}</path>\n"
-  "{marks}{snapshot_marks(replay, film)}{playhead}"
+  "{marks}{snapshot_marks(names, film)}{playhead}"
 }
 
-fn snapshot_marks(replay: Replay, film: Storyboard) -> Text {
+fn snapshot_marks(names: Names, film: Storyboard) -> Text {
   var marks = "", labeled_to = 0.0
-  for index, snapshot in replay.record.snapshots {
+  for index, name in names.snapshots {
     (start, length) = extent(film, film.snapshots[index])
     x = start + length / 2.0
     size = number(min(length / 2.0, 8.0))
@@ -189,7 +199,6 @@ fn snapshot_marks(replay: Replay, film: Storyboard) -> Text {
     // In a crowded timeline, a label is left out if it would run into the one before.
     room = min(110.0, 2.0 * min(x, 2.0 * layout.left + full_width - x) - 8.0)
     label = Label { ..note, size: 12.0, room, anchor: :middle }
-    name = Medium.picture.name(snapshot.label)
     half = label.width(name) / 2.0
     if x - half >= labeled_to {
       marks.add("{label.at(x, timeline_y + 28.0, name)}\n")

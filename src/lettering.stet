@@ -1,6 +1,42 @@
-// Sets the picture's text, so that each line fits its room.
+// Sets the picture's text, so that each line fits its room and each name reads in its own
+// direction.
 import unicode
+import ./record { Record }
 import ./svg { escape, ink, number }
+import ./wording { Names }
+
+// Every name that the picture shows has to come from these, and not straight from the record.
+pub fn isolated_names(record: Record) -> Names { Names(record, isolate) }
+
+// A name that may run from right to left is isolated, so that it doesn't turn round what's beside
+// it.
+fn isolate(name: Str) -> Text {
+  if not name.chars.any(may_turn_text) { return name }
+
+  // The name's own isolates mustn't end this one early, or leave it open.
+  var isolated = "{first_strong_isolate}", depth = 1
+  for char in name.chars {
+    if char is '\u{2066}'..='\u{2068}' { depth += 1 }
+    if char == end_of_isolate {
+      if depth == 1 { continue }
+      depth -= 1
+    }
+
+    isolated.push_char(char)
+  }
+
+  isolated + "{end_of_isolate}".repeat(depth)
+}
+
+const first_strong_isolate = '\u{2068}'
+const end_of_isolate = '\u{2069}'
+
+// These are the blocks that Unicode keeps for right-to-left scripts, and its direction controls.
+fn may_turn_text(char: Char) -> Bool {
+  char is '\u{590}'..='\u{8ff}' | '\u{fb1d}'..='\u{fdff}' | '\u{fe70}'..='\u{fefe}'
+    or char is '\u{10800}'..='\u{10fff}' | '\u{1e800}'..='\u{1efff}'
+    or char is '\u{200f}' | '\u{202a}'..='\u{202e}' | '\u{2066}'..='\u{2069}'
+}
 
 pub type Anchor = start | middle | end
 

@@ -6,7 +6,7 @@ import ./lettering { Label }
 import ./replay { Replay, Turn }
 import ./storyboard { Span, Sprite, Storyboard }
 import ./svg { number }
-import ./wording { Medium }
+import ./wording { Names }
 
 const width = 1000
 const height = 760
@@ -16,7 +16,8 @@ const ease = "calcMode='spline' keyTimes='0;1' keySplines='.4 0 .3 1'"
 
 pub fn draw(replay: Replay) -> Text {
   film = Storyboard(replay)
-  painter = Painter { replay, film, layout: Layout(replay.record.game.board) }
+  names = lettering.isolated_names(replay.record)
+  painter = Painter { replay, names, film, layout: Layout(replay.record.game.board) }
   [
     "<svg xmlns='http://www.w3.org/2000/svg' viewBox='0 0 {width} {height}'",
     " font-family='Helvetica, Arial, sans-serif'>\n",
@@ -28,12 +29,12 @@ pub fn draw(replay: Replay) -> Text {
     "<g id='trails' fill='none'>\n{painter.trails()}</g>\n",
     "<g id='pieces'>\n{painter.pieces()}</g>\n",
     "<g id='cuts'>\n{painter.cuts()}</g>\n",
-    captions.draw(replay, film),
+    captions.draw(replay, names, film),
     "</svg>\n",
   ].join("")
 }
 
-type Painter { replay: read Replay, film: read Storyboard, layout: Layout }
+type Painter { replay: read Replay, names: read Names, film: read Storyboard, layout: Layout }
 
 fn Painter.during(self, span: Span, content: Str) -> Text {
   svg.during(span, @film.length, content)
@@ -79,8 +80,7 @@ fn Painter.board(self) -> Text {
     spaces.add(
       "<circle cx='{number(point.x)}' cy='{number(point.y)}' r='{number(radius * 0.56)}'/>"
     )
-    name = Medium.picture.name(board.name(space))
-    spaces.add("{label.at(point.x, point.y + radius * 0.16, name)}\n")
+    spaces.add("{label.at(point.x, point.y + radius * 0.16, @names.spaces[space])}\n")
   }
 
   [
@@ -167,8 +167,8 @@ fn Painter.cuts(self) -> Text {
           layout.square("fill='{svg.ink}'"),
           "<path d='M{layout.left} {center.y}h{layout.side}' stroke='{svg.alarm}' stroke-width='96'/>",
           heading.at(center.x, center.y + 19.0, "CUT"),
-          line.at(center.x, center.y - 76.0, wording.gap_words(@replay.record, index, :picture)),
-          line.at(center.x, center.y + 90.0, wording.cut_words(@replay.record.game, cut, :picture)),
+          line.at(center.x, center.y - 76.0, wording.gap_words(@names, index)),
+          line.at(center.x, center.y + 90.0, wording.cut_words(@names, cut)),
         ].join(""),
       )
     )

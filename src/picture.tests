@@ -1,7 +1,7 @@
 import random
 import ./game { Game, Move, play }
 import ./model
-import ./record
+import ./record { Record }
 import ./replay { Cut, Explanation }
 import ./search { Limits }
 import ./viewer { Curve, Frame, Trail }
@@ -36,8 +36,8 @@ fn check_picture(inferred: Replay) {
     expect scene[0].resting == snapshots[index].position
     expect scene[scene.size - 1].resting == snapshots[index + 1].position
     match gap {
-      :explained(explanation) => check_moves(game, scene, explanation)
-      :cut(cut) => check_cut(game, scene, heading, cut)
+      :explained(explanation) => check_moves(inferred.record, scene, explanation)
+      :cut(cut) => check_cut(inferred.record, scene, heading, cut)
     }
   }
 }
@@ -51,15 +51,15 @@ fn check_opening(panel: [Text], listing: [Text], turns: [Turn]) {
   expect panel[2] == guesses.count(is_guess => is_guess).with_noun("guess", "guesses")
 }
 
-fn check_cut(game: Game, scene: [Frame], heading: Text, cut: Cut) {
+fn check_cut(playtest: Record, scene: [Frame], heading: Text, cut: Cut) {
   for at, frame in scene {
-    expect frame.curtain == ["CUT", heading, wording.cut_words(game, cut, :picture)]
+    expect frame.curtain == ["CUT", heading, wording.cut_words(wording.plain_names(playtest), cut)]
     expect frame.trails.is_empty() and frame.moving.is_empty() and frame.lifted.is_empty()
     if at > 0 and frame.resting != scene[at - 1].resting { expect frame.is_board_hidden }
   }
 }
 
-fn check_moves(game: Game, scene: [Frame], explanation: Explanation) {
+fn check_moves(playtest: Record, scene: [Frame], explanation: Explanation) {
   expect scene.all(frame => frame.curtain.is_empty())
   if explanation.turns.is_empty() {
     expect scene is [Frame { moving: [], lifted: [], trails: [], .. }]
@@ -72,9 +72,9 @@ fn check_moves(game: Game, scene: [Frame], explanation: Explanation) {
   var position = copy scene[0].resting
   for at, turn in explanation.turns {
     for frame in turns[at] {
-      check_trails(game, frame.trails, explanation.turns[..at + 1])
+      check_trails(playtest.game, frame.trails, explanation.turns[..at + 1])
       expect frame.trails.map(trail => trail.is_faint) == List.filled(at, true) + [false]
-      check_caption(game, frame.panel.last_items(3), at + 1, turn)
+      check_caption(playtest, frame.panel.last_items(3), at + 1, turn)
       expect frame.panel_dashes.last() == (turn.certainty == :guess)
       expect frame.panel[1].ends_with("leave other ways open.") == explanation.has_open_ways
     }
@@ -109,10 +109,10 @@ fn check_dashes_show(trails: [Trail]) {
   }
 }
 
-fn check_caption(game: Game, row: [Text], count: Int, turn: Turn) {
+fn check_caption(playtest: Record, row: [Text], count: Int, turn: Turn) {
+  (game, names) = (playtest.game, wording.plain_names(playtest))
   side = game.sides[game.piece(turn.move.symbol).side]
-  expect row[0] == "{count}"
-    and row[1] == "{side.name}: {wording.move_words(game, turn.move, :picture)}"
+  expect row[0] == "{count}" and row[1] == "{side.name}: {wording.move_words(names, turn.move)}"
   verdict = match turn.certainty {
     :certain => "certain"
     :certain_in_some_order => "certain, order guessed"

@@ -1,64 +1,53 @@
 // Puts a replay into words, for the picture's captions and for the list of moves.
 import ./board { Space }
-import ./game { Game, Move, Symbol }
+import ./game { Move, Symbol }
 import ./record { Record }
 import ./replay { Cut, Explanation, Replay, Turn }
 
-// Where the words will be read.
-pub type Medium = list | picture
+// All the words that come from the record, ready to be shown.
+pub data Names {
+  title: Text,
+  snapshots: List<Text>,
+  spaces: List<Text>,
+  pieces: Map<Symbol, Text>,
+  owners: Map<Symbol, Text>,  // each piece's side
+}
 
-// Returns a name, label or title from the record. In the picture, one that may run from right to
-// left is isolated, so that it reads in its own direction and doesn't turn round what's beside it.
-pub fn Medium.name(self, name: Str) -> Text {
-  if self == :list or not name.chars.any(may_turn_text) { return name }
-
-  // The name's own isolates mustn't end this one early, or leave it open.
-  var isolated = "{first_strong_isolate}", depth = 1
-  for char in name.chars {
-    if char is '\u{2066}'..='\u{2068}' { depth += 1 }
-    if char == end_of_isolate {
-      if depth == 1 { continue }
-      depth -= 1
-    }
-
-    isolated.push_char(char)
+// `spell` says how a name is to be written.
+pub fn Names.new(record: Record, spell: fn(Str) -> Text) -> Names {
+  game = record.game
+  Names {
+    title: spell(record.title),
+    snapshots: record.snapshots.map(snapshot => spell(snapshot.label)),
+    spaces: game.board.spaces.map(place => spell(place.name)),
+    pieces: Map.of(game.pieces, piece => (piece.symbol, spell(piece.name))),
+    owners: Map.of(game.pieces, piece => (piece.symbol, spell(game.side_of(piece.symbol).name))),
   }
-
-  isolated + "{end_of_isolate}".repeat(depth)
 }
 
-const first_strong_isolate = '\u{2068}'
-const end_of_isolate = '\u{2069}'
-
-// These are the blocks that Unicode keeps for right-to-left scripts, and its direction controls.
-fn may_turn_text(char: Char) -> Bool {
-  char is '\u{590}'..='\u{8ff}' | '\u{fb1d}'..='\u{fdff}' | '\u{fe70}'..='\u{fefe}'
-    or char is '\u{10800}'..='\u{10fff}' | '\u{1e800}'..='\u{1efff}'
-    or char is '\u{200f}' | '\u{202a}'..='\u{202e}' | '\u{2066}'..='\u{2069}'
-}
+// The list shows the names just as they were written.
+pub fn plain_names(record: Record) -> Names { Names(record, name => copy name) }
 
 // Such as "fox d3 × d5 × f5". A capture is a cross, and any other hop is an arrow.
-pub fn move_words(game: Game, move: Move, medium: Medium) -> Text {
-  var words = piece_words(game, move.symbol, move.from, medium)
+pub fn move_words(names: Names, move: Move) -> Text {
+  var words = piece_words(names, move.symbol, move.from)
   for hop in move.hops {
-    words.add(
-      " {if hop.capture is none { "→" } else { "×" }} {medium.name(game.board.name(hop.to))}"
-    )
+    words.add(" {if hop.capture is none { "→" } else { "×" }} {names.spaces[hop.to]}")
   }
 
   words
 }
 
 // Such as "takes goose d4, goose e5".
-pub fn capture_words(game: Game, move: Move, medium: Medium) -> Text? {
+pub fn capture_words(names: Names, move: Move) -> Text? {
   captures = move.hops.filter_map(hop => hop.capture)
   if captures.is_empty() { return none }
-  names = captures.map(each => piece_words(game, each.symbol, each.space, medium))
-  "takes {names.join(", ")}"
+  taken = captures.map(each => piece_words(names, each.symbol, each.space))
+  "takes {taken.join(", ")}"
 }
 
-fn piece_words(game: Game, symbol: Symbol, space: Space, medium: Medium) -> Text {
-  "{medium.name(game.piece(symbol).name)} {medium.name(game.board.name(space))}"
+fn piece_words(names: Names, symbol: Symbol, space: Space) -> Text {
+  "{names.pieces[symbol]} {names.spaces[space]}"
 }
 
 // Such as "certain, remembered".
@@ -66,9 +55,7 @@ pub fn verdict_words(turn: Turn) -> Text {
   "{turn.certainty.words}{if turn.is_remembered { ", remembered" } else { "" }}"
 }
 
-pub fn gap_words(record: Record, gap: Size, medium: Medium) -> Text {
-  record.snapshots[gap..gap + 2].map(snapshot => medium.name(snapshot.label)).join(" → ")
-}
+pub fn gap_words(names: Names, gap: Size) -> Text { names.snapshots[gap..gap + 2].join(" → ") }
 
 pub fn explanation_words(explanation: Explanation) -> Text {
   turns = explanation.turns.size.with_noun("turn", "turns")
@@ -81,9 +68,9 @@ pub fn explanation_words(explanation: Explanation) -> Text {
   }
 }
 
-pub fn cut_words(game: Game, cut: Cut, medium: Medium) -> Text {
+pub fn cut_words(names: Names, cut: Cut) -> Text {
   match cut {
-    :piece_appears(symbol) => "No move could add the extra {medium.name(game.piece(symbol).name)}."
+    :piece_appears(symbol) => "No move could add the extra {names.pieces[symbol]}."
     :too_far(turns) => "No explanation within {turns.with_noun("turn", "turns")}."
     :no_fit => "No explanation fits the notes."
     :no_fit_within(turns) =>
@@ -95,19 +82,19 @@ pub fn cut_words(game: Game, cut: Cut, medium: Medium) -> Text {
 
 // Returns the lines of the whole replay.
 pub fn listing(replay: Replay) -> List<Text> {
-  game = replay.record.game
-  var lines: List<Text> = [replay.record.title]
+  names = plain_names(replay.record)
+  var lines: List<Text> = [names.title]
   for index, gap in replay.gaps {
     lines.push("")
-    lines.push(gap_words(replay.record, index, :list))
+    lines.push(gap_words(names, index))
     match gap {
-      :cut(cut) => lines.push("  CUT. {cut_words(game, cut, :list)}")
+      :cut(cut) => lines.push("  CUT. {cut_words(names, cut)}")
       :explained(explanation) => {
         lines.push("  {explanation_words(explanation)}")
         for at, turn in explanation.turns {
-          side = game.side_of(turn.move.symbol).name
-          taken = capture_words(game, turn.move, :list).map(words => ", {words}") else ""
-          move = move_words(game, turn.move, :list)
+          side = names.owners[turn.move.symbol]
+          taken = capture_words(names, turn.move).map(words => ", {words}") else ""
+          move = move_words(names, turn.move)
           lines.push("  {at + 1}. {side}: {move}{taken} ({verdict_words(turn)})")
         }
       }
