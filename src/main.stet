@@ -5,6 +5,7 @@ import printf
 import system
 import ./outline
 import ./picture
+import ./protection
 import ./record
 import ./replay { Replay }
 import ./search { Limits, TurnLimit }
@@ -21,22 +22,23 @@ data Options {
 
 Options is cli.Cli { record as "RECORD", out as "-o --out FILE" }
 
-table Trouble | exit_code: u8 {
-  mistake     | 1
-  unreadable  | 2
-  unwritable  | 3
+table Trouble       | exit_code: u8 {
+  mistake           | 1
+  unreadable_record | 2
+  would_overwrite   | 2
+  unreadable_output | 3  // It might be a record, so it isn't replaced.
+  unwritable_output | 3
 }
 
 data Failure { trouble: Trouble, message: Text }
 
-// A record that came through a pipe has no path to compare, and may have been changed on the way.
-// So any file with a snapshot's heading is taken for one.
-fn protect_record(out: Path) {
-  if io.stat(out)?.kind != :file { return }
-  var finder = outline.HeadingFinder("snapshot")
-  io.open(out).read_with(piece => finder.add(piece))
-  if finder.finish() {
-    fail Failure { trouble: :unreadable, message: "the output would overwrite the record" }
+fn refuse_to_overwrite_record(out: Path) {
+  holds_record = protection.holds_record(out) catch e {
+    fail Failure { trouble: :unreadable_output, message: "{e}" }
+  }
+
+  if holds_record {
+    fail Failure { trouble: :would_overwrite, message: "the output would overwrite the record" }
   }
 }
 
@@ -46,23 +48,19 @@ fn listing(inferred: Replay) -> Text {
 
 fn run(options: Options) {
   bytes = io.reader_or_stdin(options.record.path()).read_all() catch e {
-    fail Failure { trouble: :unreadable, message: "{e}" }
+    fail Failure { trouble: :unreadable_record, message: "{e}" }
   }
 
   playtest = record.parse(outline.decode(bytes)) catch e {
     fail Failure { trouble: :mistake, message: "{e}" }
   }
 
-  if options.out is some(out) {
-    protect_record(out.path()) catch io.Error(e) {
-      fail Failure { trouble: :unwritable, message: "{e}" }
-    }
-  }
+  if options.out is some(out) { refuse_to_overwrite_record(out.path()) }
 
   inferred = replay.infer(playtest, Limits { turns: options.turns, effort: options.effort })
   output = if options.list { listing(inferred) } else { picture.draw(inferred) }
   io.save_or_print(options.out?.path(), add => add(output)) catch e {
-    fail Failure { trouble: :unwritable, message: "{e}" }
+    fail Failure { trouble: :unwritable_output, message: "{e}" }
   }
 }
 

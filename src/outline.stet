@@ -56,7 +56,7 @@ pub fn sections(text: Str) -> List<Section> {
 
 // Some editors start a new line at these. What follows one would look like a line of its own, but
 // be read as part of a comment or a label.
-fn is_line_break(char: Char) -> Bool {
+pub fn is_line_break(char: Char) -> Bool {
   char is '\r' | '\u{b}' | '\u{c}' | '\u{1c}'..='\u{1e}' | '\u{85}' | '\u{2028}' | '\u{2029}'
 }
 
@@ -68,41 +68,6 @@ pub fn at_most_one(all: [Section], keyword: Str) -> Section? {
   found = only(all, keyword)
   if found.get(1) is some(second) { fail second.heading.mistake("there's already a {keyword}") }
   try found.first()
-}
-
-// Looks for a line that begins with a word, in a file of any size that's read a piece at a time.
-// The file needn't be a record that `sections` would accept, or even be in UTF-8.
-pub type HeadingFinder { word: Str, recent: List<u8>, is_found: Bool = false }
-
-pub fn HeadingFinder.new(word: Str) -> HeadingFinder { HeadingFinder { word, recent: ['\n'] } }
-
-pub fn HeadingFinder.add(edit self, piece: [u8]) {
-  // These are the bytes that UTF-16 adds to ASCII.
-  @recent.append(piece.filter(byte => byte is not (0 | 0xfe | 0xff)))
-  text = @recent.utf8_lossy()
-  parts = text.split_text(@word).list()
-  for at in 1..parts.size {
-    before = parts[at - 1].trim_suffix("\u{feff}").last_bytes(4).char_list().last() else continue
-    after = parts[at].get(0) else continue
-    is_whole = not (after.is_letter() or after.is_digit())
-    if is_whole and (before == '\n' or is_line_break(before)) { @is_found = true }
-  }
-
-  // The next piece may complete a heading that began with a line break and a byte-order mark.
-  @recent = copy @recent.last_items("\u{2028}\u{feff}".size + @word.size)
-}
-
-// Returns whether the file had such a line.
-pub fn HeadingFinder.finish(edit self) -> Bool {
-  @add("\n")
-  @is_found
-}
-
-test "a heading is found wherever the pieces end" {
-  (text, has_heading) = each(("a\u{2028}\u{feff}word b", true), ("a word\nwords", false))
-  var finder = HeadingFinder("word")
-  for piece in text.bytes.chunks(each(1..=16)) { finder.add(piece) }
-  expect finder.finish() == has_heading
 }
 
 test "indented lines belong to the heading above, and keep their numbers" {
