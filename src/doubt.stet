@@ -9,7 +9,7 @@ import ./turn_order { Choice, Sweep }
 pub fn find_open_ways(choices: [Choice?], side_count: Size) -> List<Bool> {
   claim result.size == choices.size
   claim every gap, choice in choices {
-    if choice is some(each) and each.contenders.any(link => not link.is_found()) { result[gap] }
+    if choice is some(each) and each.contenders.any(link => link.start is none) { result[gap] }
   }
 
   before = lags_along(choices, side_count, :forward)

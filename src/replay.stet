@@ -111,7 +111,7 @@ fn explain(
   has_open_ways: Bool,
 ) -> Explanation {
   proved require is_searched(record, gap, found) and found.links.has(choice.shown)
-  proved require has_open_ways or every link in choice.contenders { link.is_found() }
+  proved require has_open_ways or every link in choice.contenders { link.start is not none }
   claim is_explained(record, gap, found, choice, :explained(result))
   claim shows_remembered(record.snapshots[gap + 1].notes, :explained(result))
 

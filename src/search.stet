@@ -27,6 +27,7 @@ pub data Limits { turns: TurnLimit, effort: Size }
 // If `start` is none, no way was found, and any that exists takes at least `turns` turns.
 pub data Link { first: SideIndex, next: SideIndex, turns: Size, start: Node? }
 
+// Claims read `start` for themselves, so that a slip here couldn't change them too.
 pub fn Link.is_found(self) -> Bool { @start is not none }
 
 // How far a search is asked to go. It never pauses until it has found some way across the gap.

@@ -40,7 +40,7 @@ pub spec fn is_settled(gaps: [List<Link>], stretch: [Choice]) -> Bool {
 pub spec fn contends(chain: [Link], stretch: [Choice]) -> Bool {
   chain.size == stretch.size
     and (every at, link in chain { stretch[at].contenders.has(link) })
-    and (length(chain) >= shown_length(stretch) or any link in chain { not link.is_found() })
+    and (length(chain) >= shown_length(stretch) or any link in chain { link.start is none })
 }
 
 // Whether these gaps aren't cut, and have a cut or an end of the record on each side.
@@ -160,7 +160,7 @@ fn settle_stretch(gaps: [List<Link>], usable: [List<Link>], side_count: Size) ->
         chain_is_within(gaps, hoped, chain, at)
       }
 
-      if every link in chain { link.is_found() } { bounds_the_rest(usable, known, chain, 0) }
+      if every link in chain { link.start is not none } { bounds_the_rest(usable, known, chain, 0) }
     }
   }
 

@@ -204,7 +204,7 @@ proof fn rival_contends(
   prove turn_order.is_chain(findings.map(found => found.links), chain)
   no_longer(chain, rival)
   prove turn_order.contends(chain, choices)
-  if chain.find_where(link => not link.is_found()) is some(at) {
+  if chain.find_where(link => link.start is none) is some(at) {
     prove is_explained(record, from + at, findings[at], choices[at], stretch[at])
       and choices[at].contenders.has(chain[at])
   }

@@ -167,7 +167,7 @@ spec fn is_right(
   state = State { position, side: link.first, turns_left: link.turns }
   link.first < game.sides.size
     and (link.first + link.turns) % game.sides.size == link.next
-    and (not link.is_found()
+    and (link.start is none
       or (not notes.is_too_few(link.turns)
         and is_explored(game, target, notes, found, state, link.start)))
     and every moves: List<Move> {
@@ -206,7 +206,7 @@ proof fn stay_right(
   } by {
     prove every link in links { is_right(game, target, notes, found, position, link) } by {
       state = State { position, side: link.first, turns_left: link.turns }
-      if link.is_found() {
+      if link.start is not none {
         stays_explored(game, target, notes, earlier, found, state, link.start)
       }
     }
@@ -221,7 +221,7 @@ spec fn has_same_sides(earlier: [Link], links: [Link]) -> Bool {
 
 spec fn is_untried(game: Game, before: Snapshot, after: Snapshot, link: Link) -> Bool {
   fits(game, before, after, link.first, link.next)
-    and not link.is_found()
+    and link.start is none
     and link.turns < game.sides.size
     and (link.first + link.turns) % game.sides.size == link.next
 }

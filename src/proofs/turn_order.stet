@@ -8,7 +8,7 @@ pub spec fn has_those_found(gaps: [List<Link>], usable: [List<Link>]) -> Bool {
 // Whether `kept` has only links of the gap, and every one of them that was found.
 spec fn keeps_found(links: [Link], kept: [Link]) -> Bool {
   (every link in kept { links.has(link) })
-    and every link in links { kept.has(link) or not link.is_found() }
+    and every link in links { kept.has(link) or link.start is none }
 }
 
 spec fn total_at(totals: [Int?], side: Int) -> Int? {
