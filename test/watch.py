@@ -8,6 +8,7 @@ import xml.etree.ElementTree as tree
 from pathlib import Path
 
 EXAMPLES = Path(__file__).resolve().parent.parent / "examples"
+README = (EXAMPLES.parent / "README.md").read_text(encoding="utf-8")
 
 
 def run(record, *options):
@@ -93,9 +94,18 @@ def test_examples():
     ])
 
 
+def test_the_first_replay_in_the_readme():
+    record, commands, listing = map(textwrap.dedent, re.findall(r"^    .*\n(?:\n*    .*\n)*", README, re.M)[:3])
+    assert record == (EXAMPLES / "chase.txt").read_text()
+    os.mkdir("tmp")
+    os.symlink(os.environ["PROGRAM"], "tmp/main")
+    os.symlink(EXAMPLES, "examples")
+    assert subprocess.check_output(["sh", "-ec", commands.removeprefix("stet build\n")]).decode() == listing
+    assert Path("tmp/chase.svg").read_bytes() == run(record)
+
+
 def test_the_notes_in_the_readme():
-    readme = (EXAMPLES.parent / "README.md").read_text(encoding="utf-8")
-    blocks = re.findall(r"^    (?:title )?The long way round\n(?:\n*    .*\n)+", readme, re.M)
+    blocks = re.findall(r"^    (?:title )?The long way round\n(?:\n*    .*\n)+", README, re.M)
     record, listing = map(textwrap.dedent, blocks)
     assert check(record, [{"F": "a1", "G": "c1 d2"}, {"F": "c1", "G": "d2"}]) == listing
 
@@ -158,6 +168,7 @@ def test_the_most_remembered_turns_with_other_ways_open():
 
 
 test_examples()
+test_the_first_replay_in_the_readme()
 test_the_notes_in_the_readme()
 test_the_most_turns()
 test_a_long_playtest()
